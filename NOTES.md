@@ -1,0 +1,20 @@
+# Notes
+
+## Open questions
+- **What does an update "depend on" once a history has been reduced?** We take it to be whatever its
+  author held when it was made *in the reduced history*, and whatever its edit needs in order to be
+  on offer. So a reduced history is played again from the start, every update is made afresh, and an
+  edit that is no longer offered is removed too. The other reading, that an update keeps all that
+  its author had seen in the *original* history, would keep every unrelated earlier edit.
+- **Is a late copy of an old message out of order?** We say no: `order` is about first arrivals, and
+  `repeats` alone says whether and when copies come.
+
+## Rules that must always hold
+1. Two replicas are only compared when they have received exactly the same updates.
+2. Nothing is delivered twice, or out of order, unless my conditions allow it.
+3. A reduced history never has an update without those that it depends on, and never an edit that
+   my type didn't offer at that point.
+4. The history that I'm shown really happens: if I play it, those replicas show those values.
+5. Operations that are called concurrent really are, and none that are concurrent is left out.
+6. I'm never told that my replicas agree if they disagreed, or if nothing was compared.
+7. The same type, conditions and options give the same report every time.

@@ -1,0 +1,3 @@
+// Tests whether the replicas of a mergeable data type agree.
+
+pub module
