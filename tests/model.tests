@@ -1,0 +1,66 @@
+// The delivery rules, written slowly and plainly from README.md. It keeps no state beside the list
+// of events, and calls nothing of the package's.
+
+import ../timeline { Delivery, Event, Payload }
+
+// Whether a chain of steps on one replica, and of messages between replicas, leads from a to b.
+pub fn leads_to(events: [Event], a: Size, b: Size) -> Bool {
+  var reached: List<Size> = [a]
+  for at in a + 1..=b {
+    event = events[at]
+    if reached.any(step => events[step].replica == event.replica or event.source == step) {
+      reached.push(at)
+    }
+  }
+
+  a != b and reached.has(b)
+}
+
+// The updates that a replica holds after these events, oldest first.
+pub fn updates(payload: Payload, events: [Event], replica: Size) -> List<Size> {
+  var held = List<Size>()
+  for made, edit_event in events {
+    is_held = any at, event in events {
+      event.replica == replica
+        and (at == made
+          or event.source == made
+          or (payload is :states and leads_to(events, made, at)))
+    }
+
+    if edit_event.source is none and is_held { held.push(made) }
+  }
+
+  held
+}
+
+pub fn allows(payload: Payload, delivery: Delivery, events: [Event], next: Event) -> Bool {
+  source = next.source else return true
+  sender = events.get(source) else return false
+  if sender.replica == next.replica { return false }
+  if payload is :updates and sender.source is not none { return false }
+
+  own = events.filter(event => event.replica == next.replica)
+  if own.has(next) {
+    return delivery.repeats is :any_time
+      or (delivery.repeats is :back_to_back and own[own.size - 1] == next)
+  }
+
+  every other, event in events {
+    match payload {
+      :updates => if event.source is none and precedes(delivery, events, other, source) {
+        updates(payload, events, next.replica).has(other)
+      }
+      :states => if precedes(delivery, events, source, other) {
+        not own.any(step => step.source == other)
+      }
+    }
+  }
+}
+
+fn precedes(delivery: Delivery, events: [Event], a: Size, b: Size) -> Bool {
+  match delivery.order {
+    :causal => leads_to(events, a, b)
+    :per_sender => a < b and events[a].replica == events[b].replica
+    :any_order => false
+  }
+}

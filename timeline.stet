@@ -1,0 +1,141 @@
+// Who has received what, and what the declared conditions let them receive next. Nothing here
+// knows the user's type.
+//
+// A step, the update that it makes and the message that it sends all go by the step's position.
+
+import bitset { BitSet }
+
+// Replicas are numbered from 0.
+pub type Replica = Size
+
+// What replicas send each other. With `updates`, each edit sends itself and nothing else. With
+// `states`, each step sends the replica's whole state, which carries every update that it holds.
+pub type Payload = updates | states
+
+// The order in which messages first reach a replica.
+pub type Order =
+  // No message overtakes one that its sender had sent or heard of.
+  | causal
+  // No message overtakes an earlier one from the same sender.
+  | per_sender
+  | any_order
+
+// Whether a message can reach a replica that has already received it.
+pub type Repeats =
+  | no_repeats
+  // Only before that replica has done anything else.
+  | back_to_back
+  | any_time
+
+// The conditions that a type assumes of its network. Neither has a default, since a wrong guess
+// would either hide a bug or report one that can't happen.
+pub data Delivery { order: Order, repeats: Repeats }
+
+// A step, without its edit. The replica receives the message that the step `source` sent, or makes
+// an edit if there's no source.
+pub data Event { replica: Replica, source: Size? }
+
+// Why a step can't come next.
+pub table Refusal | explanation: Str {
+  no_such_replica | "the history has no such replica"
+  not_sent        | "no earlier step sent that message"
+  own_message     | "a replica doesn't receive its own messages"
+  repeated        | "the conditions don't allow that message to arrive again"
+  out_of_order    | "the conditions don't allow that message to arrive in this order"
+}
+
+type Message {
+  // The updates that it brings.
+  carries: BitSet,
+  // The messages that the declared order puts before it.
+  follows: BitSet,
+}
+
+type Lane {
+  updates: BitSet = BitSet.new(),
+  received: BitSet = BitSet.new(),
+  // The messages that the declared order puts before the next one that this replica sends.
+  earlier: BitSet = BitSet.new(),
+  // The messages that the declared order puts before one that this replica has received.
+  overtaken: BitSet = BitSet.new(),
+  // The source of this replica's latest step.
+  last_source: Size? = none,
+}
+
+// A history that the conditions allow.
+pub type Timeline {
+  pub readonly payload: Payload,
+  pub readonly delivery: Delivery,
+  pub readonly events: List<Event>,
+  messages: List<Message>,
+  lanes: List<Lane>,
+}
+
+pub fn Timeline.new(payload: Payload, delivery: Delivery, replicas: Size) -> Timeline {
+  Timeline { payload, delivery, events: [], messages: [], lanes: List.filled(replicas, Lane {}) }
+}
+
+pub fn Timeline.replicas(self) -> Size { @lanes.size }
+
+// Returns the updates that a replica has made or received, oldest first.
+pub fn Timeline.updates(self, replica: Replica) -> List<Size> { @lanes[replica].updates.list() }
+
+pub fn Timeline.have_same_updates(self, a: Replica, b: Replica) -> Bool {
+  @lanes[a].updates.has_all(@lanes[b].updates) and @lanes[b].updates.has_all(@lanes[a].updates)
+}
+
+// Returns why this event can't come next, or none if it can.
+pub fn Timeline.refusal(self, event: Event) -> Refusal? {
+  lane = @lanes.get(event.replica) else return :no_such_replica
+  source = try event.source
+  sender = @events.get(source) else return :not_sent
+  if not sends(@payload, sender) { return :not_sent }
+  if sender.replica == event.replica { return :own_message }
+
+  if lane.received.has(source) {
+    may_repeat = match @delivery.repeats {
+      :no_repeats => false
+      :back_to_back => lane.last_source == source
+      :any_time => true
+    }
+
+    return if may_repeat { none } else { :repeated }
+  }
+
+  // An update has to wait for those before it. A state includes those before it, so it needn't
+  // wait, but they can't arrive after it.
+  is_in_order = match @payload {
+    :updates => lane.updates.has_all(@messages[source].follows)
+    :states => not lane.overtaken.has(source)
+  }
+
+  if is_in_order { none } else { :out_of_order }
+}
+
+// Adds an event, or fails and changes nothing.
+pub fn Timeline.record(edit self, event: Event) fails Refusal {
+  if @refusal(event) is some(refusal) { fail refusal }
+
+  at = @events.size
+  edit lane = @lanes[event.replica]
+  lane.last_source = event.source
+  if event.source is some(source) {
+    message = @messages[source]
+    lane.received.add(source)
+    lane.updates.add_all(message.carries)
+    lane.overtaken.add_all(message.follows)
+    if @delivery.order is :causal {
+      lane.earlier.add_all(message.follows)
+      lane.earlier.add(source)
+    }
+  } else {
+    lane.updates.add(at)
+  }
+
+  carries = if @payload is :states { copy lane.updates } else { BitSet.of([at]) }
+  @messages.push(Message { carries, follows: lane.earlier })
+  if sends(@payload, event) and @delivery.order is not :any_order { lane.earlier.add(at) }
+  @events.push(event)
+}
+
+fn sends(payload: Payload, event: Event) -> Bool { payload is :states or event.source is none }

@@ -1,0 +1,74 @@
+import random
+import ./tests/model
+
+fn makes(replica: Replica) -> Event { Event { replica, source: none } }
+fn gets(replica: Replica, source: Size) -> Event { Event { replica, source } }
+
+fn after(payload: Payload, order: Order, repeats: Repeats, events: [Event]) -> Timeline {
+  var timeline = Timeline(payload, Delivery { order, repeats }, 3)
+  for event in events { timeline.record(event) }
+  timeline
+}
+
+test "an update only overtakes its author's earlier one if any order is allowed" {
+  order = each(Order.all)
+  timeline = after(:updates, order, :any_time, [makes(0), makes(0)])
+  expect timeline.refusal(gets(1, 0)) is none
+  expect (timeline.refusal(gets(1, 1)) == :out_of_order) == (order is not :any_order)
+}
+
+test "only causal order holds a reply back until what it replies to has arrived" {
+  order = each(Order.all)
+  timeline = after(:updates, order, :any_time, [makes(0), gets(1, 0), makes(1)])
+  expect (timeline.refusal(gets(2, 2)) == :out_of_order) == (order is :causal)
+}
+
+test "a state can be skipped, but only arrives after a newer one if any order is allowed" {
+  order = each(Order.all)
+  timeline = after(:states, order, :any_time, [makes(0), makes(0), gets(1, 1)])
+  expect timeline.updates(1) == [0, 1]
+  expect (timeline.refusal(gets(1, 0)) == :out_of_order) == (order is not :any_order)
+}
+
+test "only causal order stops a state that has already come by way of a third replica" {
+  order = each(Order.all)
+  timeline = after(:states, order, :any_time, [makes(0), gets(1, 0), gets(2, 1)])
+  expect (timeline.refusal(gets(2, 0)) == :out_of_order) == (order is :causal)
+}
+
+test "a message comes again only when the conditions allow it" {
+  repeats = each(Repeats.all)
+  var timeline = after(each(Payload.all), each(Order.all), repeats, [makes(0), gets(1, 0)])
+  expect (timeline.refusal(gets(1, 0)) == :repeated) == (repeats is :no_repeats)
+  timeline.record(makes(1))
+  expect (timeline.refusal(gets(1, 0)) == :repeated) == (repeats is not :any_time)
+}
+
+test "a replica only receives what another one has sent" {
+  timeline = after(:updates, :any_order, :any_time, [makes(0), gets(1, 0)])
+  expect timeline.refusal(gets(2, 1)) == :not_sent and timeline.refusal(gets(2, 2)) == :not_sent
+  expect timeline.refusal(gets(0, 0)) == :own_message
+  expect timeline.refusal(makes(3)) == :no_such_replica
+}
+
+test "holding as many updates isn't holding the same ones" {
+  timeline = after(:updates, :any_order, :any_time, [makes(0), makes(1), gets(2, 0)])
+  expect not timeline.have_same_updates(0, 1) and timeline.have_same_updates(0, 2)
+}
+
+test "it allows exactly what the model allows" (payload: Payload, delivery: Delivery, seed: u32) {
+  var timeline = Timeline(payload, delivery, 3), rng = random.new(seed)
+  for _ in 0..12 {
+    var allowed = List<Event>()
+    for replica in 0..3 {
+      expect timeline.updates(replica) == model.updates(payload, timeline.events, replica)
+      for event in [makes(replica)].list() + List.filled_by(12, source => gets(replica, source)) {
+        is_allowed = model.allows(payload, delivery, timeline.events, event)
+        expect (timeline.refusal(event) is none) == is_allowed
+        if is_allowed { allowed.push(event) }
+      }
+    }
+
+    timeline.record(try rng.choice(allowed))
+  }
+}
