@@ -1,3 +1,124 @@
 // Tests whether the replicas of a mergeable data type agree.
 
 pub module
+
+import ./divergence
+import ./history
+import ./run { Behavior, Run }
+import ./timeline
+
+pub type Replica = timeline.Replica
+pub type Delivery = timeline.Delivery
+pub type Order = timeline.Order
+pub type Repeats = timeline.Repeats
+pub type Refusal = timeline.Refusal
+pub type ReplicaCount = history.ReplicaCount
+pub type Step<Edit> = history.Step<Edit>
+pub type History<Edit> = history.History<Edit>
+pub type Divergence<Edit, View> = divergence.Divergence<Edit, View>
+
+// A data type to be tested. Make one with `merging` or `applying`.
+pub type Subject<State: Copy + Owned, Edit: Copy + Owned + Equal + Shown, Message: Copy + Owned, View: Copy + Owned + Equal + Shown> {
+  behavior: Behavior<State, Edit, Message, View>,
+}
+
+// What was tried without finding a disagreement. A comparison is of two replicas that had the same
+// updates, and at least one.
+pub data Agreement { histories: Int, comparisons: Int }
+
+pub type Problem<Edit, View> =
+  | diverged(Divergence<Edit, View>)
+  // No two replicas ever had the same updates, apart from none at all, so nothing was tested.
+  | nothing_compared
+  // The step at this position in a history that was given to `replay` can't happen.
+  | impossible_step(Size, Refusal)
+
+// Describes a type whose replicas send each other their whole states.
+// - `start` returns a replica's first state, given its number.
+// - `edits` lists the edits that are possible in a state. No other edit is ever made.
+// - `perform` makes an edit.
+// - `merge` folds another replica's state into this one.
+// - `view` returns what a replica shows, which is all that's compared.
+pub fn merging<State: Copy + Owned, Edit: Copy + Owned + Equal + Shown, View: Copy + Owned + Equal + Shown>(
+  take start: fn(Replica) -> State,
+  take edits: fn(State) -> List<Edit>,
+  take perform: fn(edit State, Edit),
+  take merge: fn(edit State, State),
+  take view: fn(State) -> View,
+) -> Subject<State, Edit, State, View> {
+  Subject {
+    behavior: Behavior {
+      payload: :states,
+      start,
+      edits,
+      perform: perform_and_send(_, _, perform),
+      receive: merge_and_send(_, _, merge),
+      view,
+    },
+  }
+}
+
+// Describes a type whose replicas send each other single updates, such as operations or deltas.
+// `start`, `edits` and `view` are as for `merging`.
+// - `perform` makes an edit on this replica, and returns the update that the others will get.
+// - `apply` takes in another replica's update. It's never given this replica's own.
+pub fn applying<State: Copy + Owned, Edit: Copy + Owned + Equal + Shown, Update: Copy + Owned, View: Copy + Owned + Equal + Shown>(
+  take start: fn(Replica) -> State,
+  take edits: fn(State) -> List<Edit>,
+  take perform: fn(edit State, Edit) -> Update,
+  take apply: fn(edit State, Update),
+  take view: fn(State) -> View,
+) -> Subject<State, Edit, Update, View> {
+  Subject {
+    behavior: Behavior {
+      payload: :updates,
+      start,
+      edits,
+      perform,
+      receive: apply_and_send_nothing(_, _, apply),
+      view,
+    },
+  }
+}
+
+// Plays one history, such as one that used to diverge, and compares the replicas after each step.
+pub fn Subject.replay(self, delivery: Delivery, recorded: History<Edit>) -> ignorable Agreement
+    fails Problem<Edit, View> {
+  var played = Run.new(@behavior, delivery, recorded.replicas), comparisons = 0
+  if divergence.of(played) is some(found) { fail :diverged(found) }
+  for position, step in recorded.steps {
+    played.play(step) catch refusal { fail :impossible_step(position, refusal) }
+    if divergence.of(played) is some(found) { fail :diverged(found) }
+    comparisons += played.peers().size
+  }
+
+  if comparisons == 0 { fail :nothing_compared }
+  Agreement { histories: 1, comparisons }
+}
+
+fn perform_and_send<State: Copy + Owned, Edit>(
+  edit state: State,
+  change: Edit,
+  perform: fn(edit State, Edit),
+) -> State {
+  perform(edit state, change)
+  state
+}
+
+fn merge_and_send<State: Copy + Owned>(
+  edit state: State,
+  other: State,
+  merge: fn(edit State, State),
+) -> State? {
+  merge(edit state, other)
+  state
+}
+
+fn apply_and_send_nothing<State, Update: Owned>(
+  edit state: State,
+  update: Update,
+  apply: fn(edit State, Update),
+) -> Update? {
+  apply(edit state, update)
+  none
+}

@@ -38,6 +38,7 @@ pub data Event { replica: Replica, source: Size? }
 // Why a step can't come next.
 pub table Refusal | explanation: Str {
   no_such_replica | "the history has no such replica"
+  not_offered     | "the replica doesn't offer that edit"
   not_sent        | "no earlier step sent that message"
   own_message     | "a replica doesn't receive its own messages"
   repeated        | "the conditions don't allow that message to arrive again"
@@ -82,6 +83,16 @@ pub fn Timeline.updates(self, replica: Replica) -> List<Size> { @lanes[replica].
 
 pub fn Timeline.have_same_updates(self, a: Replica, b: Replica) -> Bool {
   @lanes[a].updates.has_all(@lanes[b].updates) and @lanes[b].updates.has_all(@lanes[a].updates)
+}
+
+// Returns the other replicas that have exactly the updates that this one has.
+pub fn Timeline.peers(self, replica: Replica) -> List<Replica> {
+  var peers = List<Replica>()
+  for other in 0..@lanes.size {
+    if other != replica and @have_same_updates(replica, other) { peers.push(other) }
+  }
+
+  peers
 }
 
 // Returns why this event can't come next, or none if it can.

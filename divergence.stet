@@ -1,0 +1,37 @@
+// The report of a history in which two replicas disagree.
+
+import ./history { History, ReplicaCount }
+import ./run { Run }
+import ./timeline { Replica, Timeline }
+
+// After the history's last step, the replicas `left` and `right` have exactly the same updates, and
+// show different things.
+pub type Divergence<Edit, View> {
+  pub readonly history: History<Edit>,
+  pub readonly left: Replica,
+  pub readonly right: Replica,
+  pub readonly left_view: View,
+  pub readonly right_view: View,
+  // For each step, what its replica showed just after it.
+  pub readonly shown: List<View>,
+  internal readonly timeline: Timeline,
+}
+
+// Returns the report for a run whose latest step made two replicas disagree, and otherwise none.
+internal fn of<State: Copy + Owned, Edit: Copy + Owned + Equal, Message: Copy + Owned, View: Copy + Owned + Equal>(
+  run: Run<State, Edit, Message, View>,
+) -> Divergence<Edit, View>? {
+  (left, right) = try run.disagreement()
+  Divergence {
+    history: History { replicas: run.timeline.replicas(), steps: run.steps },
+    left,
+    right,
+    left_view: run.views[left],
+    right_view: run.views[right],
+    shown: run.shown,
+    timeline: run.timeline,
+  }
+}
+
+// Returns the updates that both replicas have, as the positions of the steps that made them.
+pub fn Divergence.updates(self) -> List<Size> { @timeline.updates(@left) }

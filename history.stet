@@ -1,0 +1,23 @@
+// A history as plain data, which a user can read from a report, or write out in a test.
+
+import ./timeline { Event, Replica }
+
+// It takes two to disagree.
+pub type ReplicaCount = Size where it >= 2
+
+pub type Step<Edit> =
+  // The replica makes this edit.
+  | makes(Replica, Edit)
+  // The replica receives what the step at this position sent: its update, or for a type that
+  // merges, its replica's state just after it.
+  | receives(Replica, Size)
+
+// The replicas are numbered from 0 to `replicas - 1`. Steps count from 0 too.
+pub data History<Edit> { replicas: ReplicaCount, steps: List<Step<Edit>> }
+
+internal fn Step.event(self) -> Event {
+  match self {
+    :makes(replica, _) => Event { replica, source: none }
+    :receives(replica, source) => Event { replica, source }
+  }
+}

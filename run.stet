@@ -1,0 +1,78 @@
+// Plays steps on replicas of the user's type, and compares what they show.
+
+import ./history { Step }
+import ./timeline { Delivery, Payload, Refusal, Replica, Timeline }
+
+// The user's functions, in one form for both kinds of type. A stored function can't use a clock or
+// random numbers, so the same steps always have the same outcome.
+internal data Behavior<State, Edit, Message, View> {
+  payload: Payload,
+  start: fn(Replica) -> State,
+  edits: fn(State) -> List<Edit>,
+  // These two return what their step sends.
+  perform: fn(edit State, Edit) -> Message,
+  receive: fn(edit State, Message) -> Message?,
+  view: fn(State) -> View,
+}
+
+internal type Run<State: Copy + Owned, Edit: Copy + Owned + Equal, Message: Copy + Owned, View: Copy + Owned + Equal> {
+  behavior: Behavior<State, Edit, Message, View>,
+  pub readonly timeline: Timeline,
+  // These have an item for each replica.
+  states: List<State>,
+  pub readonly views: List<View>,
+  // These have an item for each step: the step, what it sent, and what its replica then showed.
+  pub readonly steps: List<Step<Edit>> = [],
+  sent: List<Message?> = [],
+  pub readonly shown: List<View> = [],
+}
+
+internal fn Run.new(
+  behavior: Behavior<State, Edit, Message, View>,
+  delivery: Delivery,
+  replicas: Size,
+) -> Run<State, Edit, Message, View> {
+  states = List.filled_by(replicas, replica => behavior.start(replica))
+  views = states.map(state => behavior.view(state))
+  Run { behavior, timeline: Timeline(behavior.payload, delivery, replicas), states, views }
+}
+
+// Returns the edits that a replica could make now.
+internal fn Run.offered(self, replica: Replica) -> List<Edit> { @behavior.edits(@states[replica]) }
+
+// Takes a step, or fails and changes nothing. Every step of every history comes through here.
+internal fn Run.play(edit self, step: Step<Edit>) fails Refusal {
+  event = step.event()
+  if @timeline.refusal(event) is some(refusal) { fail refusal }
+  if step is :makes(replica, change) and not @offered(replica).has(change) { fail :not_offered }
+  @timeline.record(event)
+
+  edit state = @states[event.replica]
+  sent: Message? = match step {
+    :makes(_, change) => @behavior.perform(edit state, change)
+    :receives(_, source) => {
+      message = @sent[source] else panic("the timeline only allows messages that were sent")
+      @behavior.receive(edit state, message)
+    }
+  }
+
+  view = @behavior.view(state)
+  @views[event.replica] = view
+  @steps.push(step)
+  @sent.push(sent)
+  @shown.push(view)
+}
+
+// Returns the replica of the latest step. Only its view can have changed since the step before.
+fn Run.latest(self) -> Replica { @timeline.events.last()?.replica else 0 }
+
+// Returns the replicas that the latest step's can be compared with.
+internal fn Run.peers(self) -> List<Replica> { @timeline.peers(@latest()) }
+
+// Returns two replicas that have the same updates and show different things, the lower first. Call
+// it at the start and after each step, since it only looks at what the latest step changed.
+internal fn Run.disagreement(self) -> (Replica, Replica)? {
+  latest = @latest()
+  peer = try @peers().first_where(other => @views[other] != @views[latest])
+  (min(peer, latest), max(peer, latest))
+}

@@ -1,0 +1,63 @@
+import replicas { Agreement, Delivery, History }
+import ./samples
+
+const strict = Delivery { order: :causal, repeats: :no_repeats }
+const loose = Delivery { order: :any_order, repeats: :any_time }
+
+const crossed = History<Int> {
+  replicas: 2,
+  steps: [:makes(0, 1), :makes(1, 2), :receives(1, 0), :receives(0, 1)],
+}
+
+test "replicas that differ along the way are only compared once they have the same updates" {
+  expect samples.counter().replay(strict, crossed) == Agreement { histories: 1, comparisons: 1 }
+  expect samples.larger_total().replay(strict, crossed).comparisons == 1
+}
+
+test "a divergence says who showed what" {
+  samples.last_to_arrive().replay(strict, crossed) catch :diverged(found) {
+    expect (found.left, found.left_view, found.right, found.right_view) == (0, 2, 1, 1)
+    expect found.history == crossed and found.updates() == [0, 1] and found.shown == [1, 2, 1, 2]
+    return
+  }
+
+  expect false
+}
+
+test "a disagreement counts even if later steps would hide it" {
+  hidden = History { replicas: 2, steps: crossed.steps + [:makes(0, 1), :receives(1, 4)] }
+  expect samples.last_to_arrive().replay(strict, hidden) fails :diverged(found)
+    and found.history == crossed
+}
+
+test "a merge takes the state as it was at its step, and not as it is now" {
+  stale = History<Int> {
+    replicas: 3,
+    steps: [:makes(0, 1), :receives(1, 0), :makes(0, 2), :receives(2, 0)],
+  }
+
+  expect samples.summed_totals().replay(strict, stale).comparisons == 2
+}
+
+test "replicas that differ before any edit have diverged" {
+  expect samples.uneven_start().replay(strict, crossed) fails :diverged(found)
+    and found.history.steps.is_empty()
+}
+
+test "a repeat is refused, or else played, as the conditions say" {
+  twice = History<Int> { replicas: 2, steps: [:makes(0, 1), :receives(1, 0), :receives(1, 0)] }
+  expect samples.counter().replay(strict, twice) fails :impossible_step(2, :repeated)
+  expect samples.counter().replay(loose, twice) fails :diverged(_)
+}
+
+fn only(step: replicas.Step<Int>) -> History<Int> { History { replicas: 2, steps: [step] } }
+
+test "an edit that isn't on offer, or a replica that doesn't exist, is refused" {
+  counter = samples.counter()
+  expect counter.replay(loose, only(:makes(0, 3))) fails :impossible_step(0, :not_offered)
+  expect counter.replay(loose, only(:makes(2, 1))) fails :impossible_step(0, :no_such_replica)
+}
+
+test "a history in which nothing is compared doesn't pass" {
+  expect samples.counter().replay(loose, only(:makes(0, 1))) fails :nothing_compared
+}

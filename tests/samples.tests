@@ -1,0 +1,46 @@
+// Small data types, some sound and some with a well-known flaw.
+
+import replicas { Replica, Subject }
+
+// A counter that sends amounts. It's sound unless one arrives twice.
+pub fn counter() -> Subject<Int, Int, Int, Int> {
+  replicas.applying(zero, one_or_two, add_and_send, add, itself)
+}
+
+// A counter that merges by keeping the larger total. It loses counts, but its replicas agree.
+pub fn larger_total() -> Subject<Int, Int, Int, Int> {
+  replicas.merging(zero, one_or_two, add, keep_larger, itself)
+}
+
+// A counter that merges by adding totals, and so counts an update again when it comes back.
+pub fn summed_totals() -> Subject<Int, Int, Int, Int> {
+  replicas.merging(zero, one_or_two, add, add, itself)
+}
+
+// A register in which the latest write to arrive wins.
+pub fn last_to_arrive() -> Subject<Int, Int, Int, Int> {
+  replicas.applying(zero, one_or_two, set_and_send, set, itself)
+}
+
+// A counter that starts at its replica's number.
+pub fn uneven_start() -> Subject<Int, Int, Int, Int> {
+  replicas.applying(own_number, one_or_two, add_and_send, add, itself)
+}
+
+fn zero(_replica: Replica) -> Int { 0 }
+fn own_number(replica: Replica) -> Int { replica }
+fn one_or_two(_value: Int) -> List<Int> { [1, 2] }
+fn itself(value: Int) -> Int { value }
+fn add(edit total: Int, amount: Int) { total += amount }
+fn set(edit value: Int, written: Int) { value = written }
+fn keep_larger(edit total: Int, other: Int) { total = max(total, other) }
+
+fn add_and_send(edit total: Int, amount: Int) -> Int {
+  total += amount
+  amount
+}
+
+fn set_and_send(edit value: Int, written: Int) -> Int {
+  value = written
+  written
+}
