@@ -1,6 +1,7 @@
 // The report of a history in which two replicas disagree.
 
-import ./history { History, ReplicaCount }
+import ./concurrency
+import ./history { History }
 import ./run { Run }
 import ./timeline { Replica, Timeline }
 
@@ -35,3 +36,8 @@ internal fn of<State: Copy + Owned, Edit: Copy + Owned + Equal, Message: Copy + 
 
 // Returns the updates that both replicas have, as the positions of the steps that made them.
 pub fn Divergence.updates(self) -> List<Size> { @timeline.updates(@left) }
+
+// Returns the pairs of those updates that were made without knowing of each other, even indirectly.
+pub fn Divergence.concurrent(self) -> List<(Size, Size)> {
+  concurrency.pairs(@timeline.events, @updates())
+}

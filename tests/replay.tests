@@ -18,6 +18,7 @@ test "a divergence says who showed what" {
   samples.last_to_arrive().replay(strict, crossed) catch :diverged(found) {
     expect (found.left, found.left_view, found.right, found.right_view) == (0, 2, 1, 1)
     expect found.history == crossed and found.updates() == [0, 1] and found.shown == [1, 2, 1, 2]
+    expect found.concurrent() == [(0, 1)]
     return
   }
 

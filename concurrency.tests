@@ -1,0 +1,30 @@
+import random
+import ./tests/model
+
+test "updates that are linked only by way of a third one aren't concurrent" {
+  events = [
+    Event { replica: 0, source: none },
+    Event { replica: 1, source: 0 },
+    Event { replica: 1, source: none },
+    Event { replica: 2, source: 2 },
+    Event { replica: 2, source: none },
+    Event { replica: 0, source: none },
+  ]
+
+  expect pairs(events, [0, 2, 4, 5]) == [(2, 5), (4, 5)]
+}
+
+test "two steps are concurrent exactly when the model finds no chain between them" (seed: u32) {
+  var rng = random.new(seed), events = List<Event>()
+  for at in 0..12 {
+    source: Size? = if at > 0 and rng.chance(0.5) { rng.below(at) } else { none }
+    events.push(Event { replica: rng.below(4), source })
+  }
+
+  found = pairs(events, List.filled_by(12, at => Size(at)))
+  expect every a in 0..12 {
+    every b in 0..12 {
+      found.has((a, b)) == (a < b and not model.leads_to(events, a, b))
+    }
+  }
+}
