@@ -1,6 +1,7 @@
 // The report of a history in which two replicas disagree.
 
 import ./concurrency
+import ./drawing
 import ./history { History }
 import ./run { Run }
 import ./timeline { Replica, Timeline }
@@ -16,6 +17,10 @@ pub type Divergence<Edit, View> {
   // For each step, what its replica showed just after it.
   pub readonly shown: List<View>,
   internal readonly timeline: Timeline,
+}
+
+pub Divergence<Edit: Shown, View: Shown> is Shown {
+  fn text(self) -> Text { drawing.draw(self) }
 }
 
 // Returns the report for a run whose latest step made two replicas disagree, and otherwise none.

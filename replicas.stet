@@ -33,6 +33,17 @@ pub type Problem<Edit, View> =
   // The step at this position in a history that was given to `replay` can't happen.
   | impossible_step(Size, Refusal)
 
+Problem<Edit: Shown, View: Shown> is Shown {
+  fn text(self) -> Text {
+    match self {
+      :diverged(found) => "{found}"
+      :nothing_compared =>
+        "Nothing was compared, since no two replicas came to hold the same updates."
+      :impossible_step(position, refusal) => "Step {position} can't happen: {refusal.explanation}."
+    }
+  }
+}
+
 // Describes a type whose replicas send each other their whole states.
 // - `start` returns a replica's first state, given its number.
 // - `edits` lists the edits that are possible in a state. No other edit is ever made.

@@ -1,0 +1,141 @@
+// Draws a divergence as text, with a lane for each replica and a row for each step.
+
+import json
+import unicode
+import ./divergence { Divergence }
+import ./timeline { Replica, Timeline }
+
+internal fn draw<Edit: Shown, View: Shown>(found: Divergence<Edit, View>) -> Text {
+  timeline = found.timeline
+  left = replica_name(found.left)
+  right = replica_name(found.right)
+  updates = found.updates()
+  held = if updates.is_empty() {
+    "no updates yet"
+  } else {
+    "the same updates ({update_names(timeline, updates)})"
+  }
+
+  var lines: List<Text> = [
+    "{left} and {right} have {held}, but disagree.",
+    "  {left} shows {one_line("{found.left_view}")}",
+    "  {right} shows {one_line("{found.right_view}")}",
+  ]
+
+  if not found.history.steps.is_empty() {
+    lines += ["", step_table(found), "", concurrent_updates(found)]
+  }
+
+  lines.join("\n")
+}
+
+fn step_table<Edit: Shown, View: Shown>(found: Divergence<Edit, View>) -> Text {
+  timeline = found.timeline
+  var lanes: List<Replica> = [found.left, found.right]
+  for event in timeline.events { _ = lanes.push_unique(event.replica) }
+  lanes.sort()
+
+  heading = lanes.map(replica => replica_name(replica).pad_end(lane_width - 1)).join(" ")
+  var rows: List<List<Text>> = [["step", heading.trim_end(), "", "then shows"]]
+  for at, step in found.history.steps {
+    (sender, action) = match step {
+      :makes(_, change) => (none, "makes {update_name(timeline, at)}: {one_line("{change}")}")
+      :receives(_, source) => (some(timeline.events[source].replica), arrival(timeline, at, source))
+    }
+
+    replica = timeline.events[at].replica
+    rows.push([
+      "{at}",
+      lane_row(lanes, replica, sender),
+      "{replica_name(replica)} {action}",
+      one_line("{found.shown[at]}"),
+    ])
+  }
+
+  unicode.format_table(rows, [:right]).trim_end()
+}
+
+const lane_width = 4
+
+// Draws an edit as `*`, and an arrival as an arrow from its sender's lane, as in `+-->o`.
+fn lane_row(lanes: [Replica], replica: Replica, sender: Replica?) -> Text {
+  var row = lanes.map(_ => "|").join(" ".repeat(lane_width - 1)).into_bytes()
+  to = column(lanes, replica)
+  if sender is some(other) {
+    from = column(lanes, other)
+    for at in min(from, to)..max(from, to) { row[at] = '-' }
+    if from < to { row[to - 1] = '>' } else { row[to + 1] = '<' }
+    row[from] = '+'
+    row[to] = 'o'
+  } else {
+    row[to] = '*'
+  }
+
+  row.utf8_lossy()
+}
+
+fn column(lanes: [Replica], replica: Replica) -> Int {
+  lane_width * (lanes.find(replica) else panic("every replica that takes a step has a lane"))
+}
+
+// Says what the step `at` receives, and whether it has arrived before.
+fn arrival(timeline: Timeline, at: Size, source: Size) -> Text {
+  event = timeline.events[at]
+  message = match timeline.payload {
+    :updates => "receives {update_name(timeline, source)}"
+    :states => "merges {replica_name(timeline.events[source].replica)}'s state from step {source}"
+  }
+
+  if timeline.events[..at].has(event) { "{message} again" } else { message }
+}
+
+fn concurrent_updates<Edit: Shown, View>(found: Divergence<Edit, View>) -> Text {
+  pairs = found.concurrent()
+  if pairs.is_empty() {
+    return "No two of these updates are concurrent, so look at how they were delivered."
+  }
+
+  var lines = List<Text>()
+  for group in pairs.chunks_by(pair => pair.0) {
+    others = group.map(pair => operation(found, pair.1)).join(", ")
+    lines.push("{operation(found, group[0].0)} is concurrent with {others}.")
+  }
+
+  lines.join("\n")
+}
+
+fn operation<Edit: Shown, View>(found: Divergence<Edit, View>, update: Size) -> Text {
+  :makes(_, change) = found.history.steps[update] else panic("an update is made by an edit")
+  "{update_name(found.timeline, update)} ({one_line("{change}")})"
+}
+
+// Names replicas as a spreadsheet names columns: A to Z, and then AA.
+fn replica_name(replica: Replica) -> Text {
+  var name = "", rest: Int = replica
+  while rest >= 0 {
+    decreases rest + 1
+
+    name = "{Char(u8(Int('A') + rest % 26))}{name}"
+    rest = rest / 26 - 1
+  }
+
+  name
+}
+
+// B2 is the second update that B made.
+fn update_name(timeline: Timeline, update: Size) -> Text {
+  event = timeline.events[update]
+  "{replica_name(event.replica)}{timeline.events[..=update].count(other => other == event)}"
+}
+
+fn update_names(timeline: Timeline, updates: [Size]) -> Text {
+  updates.map(update => update_name(timeline, update)).join(", ")
+}
+
+// Quotes text that would otherwise break a row, or differ from another view invisibly.
+fn one_line(text: Str) -> Text {
+  is_plain = not text.is_empty()
+    and unicode.trim(text) == text
+    and not text.chars.any(c => c.is_unsafe_to_print())
+  if is_plain { text } else { json.quote(text) }
+}
