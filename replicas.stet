@@ -5,6 +5,7 @@ pub module
 import ./divergence
 import ./history
 import ./run { Behavior, Run }
+import ./search { Search }
 import ./timeline
 
 pub type Replica = timeline.Replica
@@ -13,6 +14,8 @@ pub type Order = timeline.Order
 pub type Repeats = timeline.Repeats
 pub type Refusal = timeline.Refusal
 pub type ReplicaCount = history.ReplicaCount
+pub type Count = search.Count
+pub type Options = search.Options
 pub type Step<Edit> = history.Step<Edit>
 pub type History<Edit> = history.History<Edit>
 pub type Divergence<Edit, View> = divergence.Divergence<Edit, View>
@@ -90,6 +93,17 @@ pub fn applying<State: Copy + Owned, Edit: Copy + Owned + Equal + Shown, Update:
       view,
     },
   }
+}
+
+// Looks for a history that these conditions allow, in which two replicas disagree.
+pub fn Subject.check(self, delivery: Delivery, options: Options = Options {}) -> ignorable Agreement
+    fails Problem<Edit, View> {
+  comparisons = Search { behavior: @behavior, delivery, options }.run() catch found {
+    fail :diverged(found)
+  }
+
+  if comparisons == 0 { fail :nothing_compared }
+  Agreement { histories: options.histories, comparisons }
 }
 
 // Plays one history, such as one that used to diverge, and compares the replicas after each step.

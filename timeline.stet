@@ -123,6 +123,26 @@ pub fn Timeline.refusal(self, event: Event) -> Refusal? {
   if is_in_order { none } else { :out_of_order }
 }
 
+// Returns the messages that may reach a replica next and would bring it an update, oldest first.
+// There's always one if the replica lacks any update.
+pub fn Timeline.news(self, replica: Replica) -> List<Size> { @arrivals(replica, is_news: true) }
+
+// Returns the messages that may reach a replica next and would bring it nothing, oldest first.
+pub fn Timeline.old_news(self, replica: Replica) -> List<Size> {
+  @arrivals(replica, is_news: false)
+}
+
+fn Timeline.arrivals(self, replica: Replica, is_news: Bool) -> List<Size> {
+  var sources = List<Size>()
+  for source, message in @messages {
+    if not sends(@payload, @events[source]) { continue }
+    if @lanes[replica].updates.has_all(message.carries) == is_news { continue }
+    if @refusal(Event { replica, source }) is none { sources.push(source) }
+  }
+
+  sources
+}
+
 // Adds an event, or fails and changes nothing.
 pub fn Timeline.record(edit self, event: Event) fails Refusal {
   if @refusal(event) is some(refusal) { fail refusal }

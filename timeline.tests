@@ -69,6 +69,14 @@ test "it allows exactly what the model allows" (payload: Payload, delivery: Deli
       }
     }
 
+    for replica in 0..3 {
+      sources = allowed.filter(event => event.replica == replica).filter_map(event => event.source)
+      expect (timeline.news(replica) + timeline.old_news(replica)).sorted() == sources
+      has_all =
+        timeline.updates(replica).size == timeline.events.count(event => event.source is none)
+      expect timeline.news(replica).is_empty() == has_all
+    }
+
     timeline.record(try rng.choice(allowed))
   }
 }

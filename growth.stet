@@ -1,0 +1,111 @@
+// Grows one random history, and then finishes it in several ways.
+
+import random { Rng }
+import ./divergence { Divergence }
+import ./history { Step }
+import ./run { Run }
+import ./timeline { Replica }
+
+// How the replicas behave in one history. These are drawn afresh for each, since some bugs need a
+// device that's long offline, and others need one that hears everything at once.
+data Habits {
+  // The chance that the replica which acted last acts again.
+  stay: F64,
+  // The most deliveries that bring news between two edits.
+  news: Size,
+  // The most deliveries that bring nothing, around each of those.
+  old_news: Size,
+}
+
+internal type Growth<State: Copy + Owned, Edit: Copy + Owned + Equal, Message: Copy + Owned, View: Copy + Owned + Equal> {
+  run: Run<State, Edit, Message, View>,
+  rng: Rng,
+  habits: Habits,
+  acting: Replica = 0,
+  pub readonly comparisons: Int = 0,
+}
+
+internal fn Growth.new(
+  take run: Run<State, Edit, Message, View>,
+  take rng: Rng,
+) -> Growth<State, Edit, Message, View> {
+  var draws = take rng
+  replicas = run.timeline.replicas()
+  habits = Habits {
+    stay: [0.0, 0.6, 0.9][draws.below(3)],
+    news: [1, replicas, 2 * replicas, 6 * replicas][draws.below(4)],
+    old_news: [0, 1, 2][draws.below(3)],
+  }
+
+  Growth { run, rng: draws, habits }
+}
+
+// Makes up to `edits` edits with some deliveries between them. From there, it delivers everything
+// else `orders` times over, each time in another order.
+internal fn Growth.explore(edit self, edits: Size, orders: Size) fails Divergence<Edit, View> {
+  if divergence.of(@run) is some(found) { fail found }
+  for _ in 0..edits {
+    for _ in 0..@rng.between(0, @habits.news) { _ = @deliver_news(@next_replica()) }
+    @deliver_old_news()
+    @make_edit()
+  }
+
+  branch = copy @run
+  for _ in 0..orders {
+    @run = branch
+    @deliver_everything()
+  }
+}
+
+fn Growth.next_replica(edit self) -> Replica {
+  if not @rng.chance(@habits.stay) { @acting = @rng.below(@run.timeline.replicas()) }
+  @acting
+}
+
+// Makes an edit, unless no replica has one to offer.
+fn Growth.make_edit(edit self) fails Divergence<Edit, View> {
+  first = @next_replica()
+  replicas = @run.timeline.replicas()
+  for turn in 0..replicas {
+    replica = (first + turn) % replicas
+    if @rng.choice(@run.offered(replica)) is some(change) {
+      @play(:makes(replica, change))
+      return
+    }
+  }
+}
+
+// Returns false if the replica already has every update.
+fn Growth.deliver_news(edit self, replica: Replica) -> Bool fails Divergence<Edit, View> {
+  source = @rng.choice(@run.timeline.news(replica)) else return false
+  @play(:receives(replica, source))
+  @deliver_old_news()
+  true
+}
+
+fn Growth.deliver_old_news(edit self) fails Divergence<Edit, View> {
+  for _ in 0..@rng.between(0, @habits.old_news) {
+    replica = @next_replica()
+    if @rng.choice(@run.timeline.old_news(replica)) is some(source) {
+      @play(:receives(replica, source))
+    }
+  }
+}
+
+fn Growth.deliver_everything(edit self) fails Divergence<Edit, View> {
+  var behind = List.filled_by(@run.timeline.replicas(), replica => Replica(replica))
+  while not behind.is_empty() {
+    at = @rng.below(behind.size)
+    if not @deliver_news(behind[at]) { _ = behind.swap_remove(at) }
+  }
+}
+
+fn Growth.play(edit self, step: Step<Edit>) fails Divergence<Edit, View> {
+  @run.play(step) catch refusal {
+    // Deliveries are chosen from those that are allowed, and edits from those on offer.
+    panic("an offered edit must equal itself, which NaN doesn't: {refusal.explanation}")
+  }
+
+  if divergence.of(@run) is some(found) { fail found }
+  @comparisons += @run.peers().size
+}

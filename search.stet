@@ -1,0 +1,46 @@
+// Tries many histories, from small ones to large.
+
+import random
+import ./divergence { Divergence }
+import ./growth { Growth }
+import ./history { ReplicaCount }
+import ./run { Behavior, Run }
+import ./timeline { Delivery }
+
+pub type Count = Size where it >= 1
+
+// How hard to look.
+pub data Options {
+  histories: Count = 1000,
+  // The most replicas and edits in one history.
+  replicas: ReplicaCount = 4,
+  edits: Count = 20,
+  // How many times each history's outstanding updates are delivered, each time in another order.
+  orders: Count = 3,
+  seed: Int = 0,
+}
+
+internal data Search<State: Copy + Owned, Edit: Copy + Owned + Equal, Message: Copy + Owned, View: Copy + Owned + Equal> {
+  behavior: Behavior<State, Edit, Message, View>,
+  delivery: Delivery,
+  options: Options,
+}
+
+// Returns how many comparisons were made, if every one agreed.
+internal fn Search.run(self) -> Int fails Divergence<Edit, View> {
+  var comparisons = 0
+  for index in 0..@options.histories { comparisons += @explore(index, @options.edits) }
+  comparisons
+}
+
+// The histories grow with their index. The last has `most_edits` edits, and all of the replicas.
+fn Search.explore(self, index: Size, most_edits: Size) -> Int fails Divergence<Edit, View> {
+  var rng = random.stream(@options.seed, index)
+  edits = most_edits.mul_div(index + 1, @options.histories, :ceiling)
+    else panic("it's at most most_edits")
+  is_last = index == @options.histories - 1
+  replicas = if is_last { @options.replicas } else { rng.between(2, @options.replicas) }
+  var growth = Growth.new(Run.new(@behavior, @delivery, replicas), rng)
+  growth.explore(edits, @options.orders)
+  growth.comparisons
+}
