@@ -1,6 +1,10 @@
 import replicas { Delivery, Options, Order, Repeats, Replica }
+import ./lists
+import ./registers
 import ./samples
+import ./sets
 
+const strict = Delivery { order: :causal, repeats: :no_repeats }
 const quick = Options { histories: 100, edits: 8 }
 
 fn any_delivery() -> Delivery {
@@ -56,4 +60,36 @@ test "a seed decides the whole search" (delivery: Delivery, seed: Int) {
   options = Options { histories: 5, edits: 8, seed }
   expect samples.larger_total().check(delivery, options)
     == samples.larger_total().check(delivery, options)
+}
+
+// A copy that comes back to back can't follow a removal, so the set can bear those.
+test "an observed-remove set diverges exactly when its assumptions aren't met" {
+  delivery = any_delivery()
+  is_met = delivery.order is :causal and delivery.repeats is not :any_time
+  expect (sets.observed_remove().check(delivery, quick) fails :diverged(_)) == not is_met
+}
+
+test "a growable array diverges exactly when its assumptions aren't met" {
+  delivery = any_delivery()
+  subject = lists.growable_array(:by_number)
+  expect (subject.check(delivery, quick) fails :diverged(_)) == (delivery != strict)
+}
+
+test "the default search finds flaws that need a tie, a conflict or ten edits" {
+  expect lists.growable_array(:by_time_alone).check(strict) fails :diverged(_)
+  expect sets.untagged().check(strict) fails :diverged(_)
+  expect registers.times_as_text().check(strict) fails :diverged(_)
+}
+
+test "a register that merges soundly agrees under all conditions" {
+  expect registers.last_writer_wins().check(any_delivery(), quick) succeeds
+}
+
+test "a merge that's only wrong for a stale state diverges exactly when one may arrive" {
+  delivery = any_delivery()
+
+  // In per-sender order, a newer state can still get there first by way of a third replica.
+  may_be_stale = delivery.order is not :causal or delivery.repeats is :any_time
+  outcome = registers.trusts_the_sender().check(delivery, quick) fails :diverged(_)
+  expect outcome == may_be_stale
 }
