@@ -46,3 +46,33 @@ pub fn Divergence.updates(self) -> List<Size> { @timeline.updates(@left) }
 pub fn Divergence.concurrent(self) -> List<(Size, Size)> {
   concurrency.pairs(@timeline.events, @updates())
 }
+
+// Returns the replicas that take part, in the order that they first act.
+internal fn Divergence.lanes(self) -> List<Replica> {
+  var lanes = List<Replica>()
+  for event in @timeline.events { _ = lanes.push_unique(event.replica) }
+  for replica in [@left, @right] { _ = lanes.push_unique(replica) }
+  lanes
+}
+
+// What "smaller" means, with what matters most first.
+internal data Bulk {
+  edits: Size,
+  replicas: Size,
+  steps: Size,
+  highest_replica: Size,
+  lanes: List<Replica>,
+}
+
+Bulk is Ordered
+
+internal fn Divergence.bulk(self) -> Bulk {
+  lanes = @lanes()
+  Bulk {
+    edits: @timeline.events.count(event => event.source is none),
+    replicas: lanes.size,
+    steps: @timeline.events.size,
+    highest_replica: @history.replicas - 1,
+    lanes,
+  }
+}

@@ -31,10 +31,7 @@ internal fn draw<Edit: Shown, View: Shown>(found: Divergence<Edit, View>) -> Tex
 
 fn step_table<Edit: Shown, View: Shown>(found: Divergence<Edit, View>) -> Text {
   timeline = found.timeline
-  var lanes: List<Replica> = [found.left, found.right]
-  for event in timeline.events { _ = lanes.push_unique(event.replica) }
-  lanes.sort()
-
+  lanes = found.lanes().sorted()
   heading = lanes.map(replica => replica_name(replica).pad_end(lane_width - 1)).join(" ")
   var rows: List<List<Text>> = [["step", heading.trim_end(), "", "then shows"]]
   for at, step in found.history.steps {

@@ -22,7 +22,7 @@ pub type Divergence<Edit, View> = divergence.Divergence<Edit, View>
 
 // A data type to be tested. Make one with `merging` or `applying`.
 pub type Subject<State: Copy + Owned, Edit: Copy + Owned + Equal + Shown, Message: Copy + Owned, View: Copy + Owned + Equal + Shown> {
-  behavior: Behavior<State, Edit, Message, View>,
+  internal behavior: Behavior<State, Edit, Message, View>,
 }
 
 // What was tried without finding a disagreement. A comparison is of two replicas that had the same
@@ -95,7 +95,8 @@ pub fn applying<State: Copy + Owned, Edit: Copy + Owned + Equal + Shown, Update:
   }
 }
 
-// Looks for a history that these conditions allow, in which two replicas disagree.
+// Looks for a history that these conditions allow, in which two replicas disagree, and fails with
+// the smallest one that it can find.
 pub fn Subject.check(self, delivery: Delivery, options: Options = Options {}) -> ignorable Agreement
     fails Problem<Edit, View> {
   comparisons = Search { behavior: @behavior, delivery, options }.run() catch found {

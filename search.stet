@@ -4,6 +4,7 @@ import random
 import ./divergence { Divergence }
 import ./growth { Growth }
 import ./history { ReplicaCount }
+import ./reduction { Reduction }
 import ./run { Behavior, Run }
 import ./timeline { Delivery }
 
@@ -29,8 +30,17 @@ internal data Search<State: Copy + Owned, Edit: Copy + Owned + Equal, Message: C
 // Returns how many comparisons were made, if every one agreed.
 internal fn Search.run(self) -> Int fails Divergence<Edit, View> {
   var comparisons = 0
-  for index in 0..@options.histories { comparisons += @explore(index, @options.edits) }
+  for index in 0..@options.histories {
+    comparisons += @explore(index, @options.edits) catch found { fail @reduced(found) }
+  }
+
   comparisons
+}
+
+fn Search.reduced(self, take found: Divergence<Edit, View>) -> Divergence<Edit, View> {
+  var reduction = Reduction { behavior: @behavior, best: found }
+  reduction.run()
+  reduction.best
 }
 
 // The histories grow with their index. The last has `most_edits` edits, and all of the replicas.

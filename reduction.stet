@@ -1,0 +1,145 @@
+// Makes a diverging history smaller, for as long as it goes on diverging.
+//
+// A smaller history is never cut out of the larger one's results. It's played from the start, so
+// its updates are made afresh, and a step that has lost what it depends on is left out.
+
+import ./divergence { Divergence }
+import ./history { Step }
+import ./run { Behavior, Run }
+import ./timeline { Replica }
+
+internal data Reduction<State: Copy + Owned, Edit: Copy + Owned + Equal, Message: Copy + Owned, View: Copy + Owned + Equal> {
+  behavior: Behavior<State, Edit, Message, View>,
+  // The smallest so far.
+  best: Divergence<Edit, View>,
+}
+
+// Reduces `best` until no single removal makes it smaller.
+internal fn Reduction.run(edit self) {
+  _ = @attempt(@best.history.steps, _ => true)  // This sheds the replicas that never act.
+  loop {
+    before = @best.bulk()
+    @remove_steps(edits: true)
+    @remove_replicas()
+    @remove_steps(edits: false)
+    @rename_replicas()
+    if @best.bulk() == before { return }
+  }
+}
+
+// Removes edits, or else deliveries: first in long runs, and finally one at a time.
+fn Reduction.remove_steps(edit self, edits: Bool) {
+  var length = @positions(edits).size
+  while length >= 1 {
+    var start = 0
+    loop {
+      positions = @positions(edits)
+      if start >= positions.size { break }
+      removed = Set.of(positions[start..].first_items(length))
+      if not @attempt(@best.history.steps, at => not removed.has(at)) { start += length }
+    }
+
+    length /= 2
+  }
+}
+
+fn Reduction.positions(self, edits: Bool) -> List<Size> {
+  var found = List<Size>()
+  for at, step in @best.history.steps {
+    if (step is :makes(_, _)) == edits { found.push(at) }
+  }
+
+  found
+}
+
+// Removes each replica with all of its steps, or else has another replica take them over.
+fn Reduction.remove_replicas(edit self) {
+  for replica in @best.lanes() {
+    steps = copy @best.history.steps
+    if @attempt(steps, at => steps[at].event().replica != replica) { continue }
+    for heir in @best.lanes() {
+      if heir != replica
+          and @attempt_renaming(other => if other == replica { heir } else { other }) {
+        break
+      }
+    }
+  }
+}
+
+// Calls the replicas A, B and so on, in the order that they act. This too has to be tried, since a
+// type may break ties by a replica's number.
+fn Reduction.rename_replicas(edit self) {
+  for a in 0..@best.lanes().size {
+    for b in @best.lanes() {
+      if a < b {
+        _ = @attempt_renaming(other => if other == a { b } else if other == b { a } else { other })
+      }
+    }
+  }
+}
+
+fn Reduction.attempt_renaming(edit self, rename: fn(Replica) -> Replica) -> Bool {
+  steps = @best.history.steps.map(step => match step {
+    :makes(replica, change) => Step<Edit>.makes(rename(replica), change)
+    :receives(replica, source) => Step<Edit>.receives(rename(replica), source)
+  })
+
+  @attempt(steps, _ => true)
+}
+
+// Plays the steps that are kept, and returns true if that gave a new best.
+fn Reduction.attempt(edit self, steps: [Step<Edit>], keeps: fn(Size) -> Bool) -> Bool {
+  found = @play(steps, keeps) else return false
+  if found.bulk() >= @best.bulk() { return false }
+  @best = found
+  true
+}
+
+fn Reduction.play(self, steps: [Step<Edit>], keeps: fn(Size) -> Bool) -> Divergence<Edit, View>? {
+  var lanes = List<Replica>()
+  for at, step in steps {
+    if keeps(at) { _ = lanes.push_unique(step.event().replica) }
+  }
+
+  replicas = max(2, 1 + (try lanes.max()))
+  var run = Run.new(@behavior, @best.timeline.delivery, replicas)
+
+  // For each of the old steps, the new one whose message takes the place of its own. A lost update
+  // has none. A lost state has its replica's state from just before.
+  var stand_ins = List<Size?>(), latest = List<Size?>.filled(replicas, none)
+  for at, step in steps {
+    replica = step.event().replica
+    is_played = keeps(at) and play_if_possible(edit run, step, stand_ins)
+    if is_played {
+      if divergence.of(run) is some(found) { return found }
+      latest[replica] = run.steps.size - 1
+    }
+
+    has_stand_in = is_played or (@behavior.payload is :states and replica < replicas)
+    stand_ins.push(if has_stand_in { latest[replica] } else { none })
+  }
+
+  // A removal may have left the replicas with different updates, so let them catch up.
+  for replica in lanes {
+    while run.timeline.news(replica).first() is some(source) {
+      run.play(:receives(replica, source)) catch _ { panic("news is allowed to arrive") }
+      if divergence.of(run) is some(found) { return found }
+    }
+  }
+
+  none
+}
+
+fn play_if_possible<State: Copy + Owned, Edit: Copy + Owned + Equal, Message: Copy + Owned, View: Copy + Owned + Equal>(
+  edit run: Run<State, Edit, Message, View>,
+  step: Step<Edit>,
+  stand_ins: [Size?],
+) -> Bool {
+  moved: Step<Edit> = match step {
+    :makes(_, _) => step
+    :receives(replica, source) => :receives(replica, stand_ins[source] else return false)
+  }
+
+  run.play(moved) catch _ { return false }
+  true
+}

@@ -1,0 +1,89 @@
+// Checks whatever the search reports against the model, and by playing it with no help from the
+// package's own bookkeeping.
+
+import ../history { History, Step }
+import ../replicas { Delivery, Options, Subject }
+import ../timeline { Event }
+import ./lists
+import ./model
+import ./registers
+import ./samples
+import ./sets
+
+fn event_of<Edit>(step: Step<Edit>) -> Event {
+  match step {
+    :makes(replica, _) => Event { replica, source: none }
+    :receives(replica, source) => Event { replica, source }
+  }
+}
+
+// Returns what each replica shows at the end.
+fn played<State: Copy + Owned, Edit: Copy + Owned + Equal + Shown, Message: Copy + Owned, View: Copy + Owned + Equal + Shown>(
+  subject: Subject<State, Edit, Message, View>,
+  recorded: History<Edit>,
+) -> List<View> {
+  behavior = subject.behavior
+  var states = List.filled_by(recorded.replicas, replica => behavior.start(replica))
+  var sent = List<Message?>()
+  for step in recorded.steps {
+    match step {
+      :makes(replica, change) => {
+        if not behavior.edits(states[replica]).has(change) { panic("the edit isn't on offer") }
+        sent.push(behavior.perform(edit states[replica], change))
+      }
+      :receives(replica, source) => {
+        message = copy (sent[source] else panic("nothing was sent"))
+        sent.push(behavior.receive(edit states[replica], message))
+      }
+    }
+  }
+
+  states.map(state => behavior.view(state))
+}
+
+fn expect_a_true_report<State: Copy + Owned, Edit: Copy + Owned + Equal + Shown, Message: Copy + Owned, View: Copy + Owned + Equal + Shown>(
+  subject: Subject<State, Edit, Message, View>,
+  delivery: Delivery,
+  seed: Int,
+) {
+  options = Options { histories: 20, edits: 14, replicas: 5, seed }
+  subject.check(delivery, options) catch :diverged(found) {
+    payload = subject.behavior.payload
+    events = found.history.steps.map(step => event_of(step))
+    expect every at, event in events { model.allows(payload, delivery, events[..at], event) }
+
+    updates = model.updates(payload, events, found.left)
+    expect found.left != found.right and updates == model.updates(payload, events, found.right)
+    expect found.updates() == updates
+
+    views = played(subject, found.history)
+    expect views[found.left] == found.left_view and views[found.right] == found.right_view
+    expect found.left_view != found.right_view
+
+    pairs = updates.flat_map(a => updates.map(b => (a, b)))
+    expect found.concurrent()
+      == pairs.filter(((a, b)) => a < b and not model.leads_to(events, a, b))
+
+    expect subject.replay(delivery, found.history) fails :diverged(again) and "{again}" == "{found}"
+    expect subject.check(delivery, options) fails :diverged(again) and "{again}" == "{found}"
+  }
+}
+
+test "a report on counters is true" (delivery: Delivery, seed: Int) {
+  expect_a_true_report(samples.counter(), delivery, seed)
+  expect_a_true_report(samples.summed_totals(), delivery, seed)
+}
+
+test "a report on sets is true" (delivery: Delivery, seed: Int) {
+  expect_a_true_report(sets.observed_remove(), delivery, seed)
+  expect_a_true_report(sets.untagged(), delivery, seed)
+}
+
+test "a report on lists is true" (ranking: lists.Ranking, delivery: Delivery, seed: Int) {
+  expect_a_true_report(lists.growable_array(ranking), delivery, seed)
+}
+
+test "a report on registers is true" (delivery: Delivery, seed: Int) {
+  expect_a_true_report(registers.times_as_text(), delivery, seed)
+  expect_a_true_report(registers.trusts_the_sender(), delivery, seed)
+}
