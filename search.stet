@@ -31,10 +31,25 @@ internal data Search<State: Copy + Owned, Edit: Copy + Owned + Equal, Message: C
 internal fn Search.run(self) -> Int fails Divergence<Edit, View> {
   var comparisons = 0
   for index in 0..@options.histories {
-    comparisons += @explore(index, @options.edits) catch found { fail @reduced(found) }
+    comparisons += @explore(index, @options.edits) catch found { fail @smallest(found) }
   }
 
   comparisons
+}
+
+// Removing steps can get stuck, as when an edit names a position or an id that the removal changes.
+// So this searches again, among histories with no more edits, and reduces all that diverge.
+fn Search.smallest(self, take first: Divergence<Edit, View>) -> Divergence<Edit, View> {
+  var best = @reduced(first)
+  for index in 0..@options.histories {
+    _ = @explore(index, best.bulk().edits) catch found {
+      rival = @reduced(found)
+      if rival.bulk() < best.bulk() { best = rival }
+      continue
+    }
+  }
+
+  best
 }
 
 fn Search.reduced(self, take found: Divergence<Edit, View>) -> Divergence<Edit, View> {
