@@ -4,6 +4,8 @@
 // A step, the update that it makes and the message that it sends all go by the step's position.
 
 import bitset { BitSet }
+import ./lemmas
+import ./rules
 
 // Replicas are numbered from 0.
 pub type Replica = Size
@@ -71,6 +73,25 @@ pub type Timeline {
   messages: List<Message>,
   lanes: List<Lane>,
 }
+  // Every event was allowed when it happened.
+  claim every at, event in @events { rules.allows(@payload, @delivery, @events[..at], event) }
+
+  // Nothing is received that hasn't been sent, and only by a replica that exists.
+  claim every at, event in @events {
+    event.replica < @lanes.size
+      and if event.source is some(source) {
+        source < at and rules.is_message(@payload, @events, source)
+      }
+  }
+
+  // The sets say what the events do.
+  claim @messages.size == @events.size
+  claim every at, message in @messages {
+    describes_message(message, @payload, @delivery.order, @events[..at + 1])
+  }
+  claim every replica, lane in @lanes {
+    describes_lane(lane, @payload, @delivery.order, @events, replica)
+  }
 
 pub fn Timeline.new(payload: Payload, delivery: Delivery, replicas: Size) -> Timeline {
   Timeline { payload, delivery, events: [], messages: [], lanes: List.filled(replicas, Lane {}) }
@@ -82,11 +103,20 @@ pub fn Timeline.replicas(self) -> Size { @lanes.size }
 pub fn Timeline.updates(self, replica: Replica) -> List<Size> { @lanes[replica].updates.list() }
 
 pub fn Timeline.have_same_updates(self, a: Replica, b: Replica) -> Bool {
+  claim result == every update: Int {
+    rules.has_update(@payload, @events, a, update) == rules.has_update(@payload, @events, b, update)
+  }
+
   @lanes[a].updates.has_all(@lanes[b].updates) and @lanes[b].updates.has_all(@lanes[a].updates)
 }
 
 // Returns the other replicas that have exactly the updates that this one has.
 pub fn Timeline.peers(self, replica: Replica) -> List<Replica> {
+  claim every other: Replica {
+    result.has(other)
+      == (other < @replicas() and other != replica and @have_same_updates(replica, other))
+  }
+
   var peers = List<Replica>()
   for other in 0..@lanes.size {
     if other != replica and @have_same_updates(replica, other) { peers.push(other) }
@@ -97,6 +127,9 @@ pub fn Timeline.peers(self, replica: Replica) -> List<Replica> {
 
 // Returns why this event can't come next, or none if it can.
 pub fn Timeline.refusal(self, event: Event) -> Refusal? {
+  claim (result is none)
+    == (event.replica < @lanes.size and rules.allows(@payload, @delivery, @events, event))
+
   lane = @lanes.get(event.replica) else return :no_such_replica
   source = try event.source
   sender = @events.get(source) else return :not_sent
@@ -145,8 +178,12 @@ fn Timeline.arrivals(self, replica: Replica, is_news: Bool) -> List<Size> {
 
 // Adds an event, or fails and changes nothing.
 pub fn Timeline.record(edit self, event: Event) fails Refusal {
+  claim succeeds == ((old self).refusal(event) is none)
+  claim @events == if succeeds { old @events + [event] } else { old @events }
+
   if @refusal(event) is some(refusal) { fail refusal }
 
+  spec before = self
   at = @events.size
   edit lane = @lanes[event.replica]
   lane.last_source = event.source
@@ -167,6 +204,130 @@ pub fn Timeline.record(edit self, event: Event) fails Refusal {
   @messages.push(Message { carries, follows: lane.earlier })
   if sends(@payload, event) and @delivery.order is not :any_order { lane.earlier.add(at) }
   @events.push(event)
+
+  proof lemmas.received_after(before.events, event)
+  proof lemmas.heard_after(before.events, event)
+  proof lemmas.order_is_settled(@payload, @delivery.order, @events, at)
+  prove @events[..at] == before.events and @events == before.events + [event]
+  prove if event.source is some(source) {
+    describes_message(
+      before.messages[source],
+      @payload,
+      @delivery.order,
+      before.events[..source + 1],
+    )
+  }
+
+  prove if event.source is some(source) {
+    every step: Int {
+      before.messages[source].follows.has(step)
+        == rules.comes_before(@payload, @delivery.order, before.events, step, source)
+    }
+  } by {
+    if event.source is some(source) {
+      lemmas.order_is_settled(@payload, @delivery.order, before.events, source + 1)
+    }
+  }
+
+  prove every r in 0..@lanes.size {
+    every step: Int {
+      @lanes[r].updates.has(step) == rules.has_update(@payload, @events, r, step)
+    }
+  }
+
+  prove every r in 0..@lanes.size {
+    every step: Int {
+      @lanes[r].received.has(step) == rules.has_received(@events, r, step)
+    }
+  }
+
+  prove every r in 0..@lanes.size {
+    every step: Int {
+      (@lanes[r].last_source is some(source) and source == step)
+        == rules.has_just_received(@events, r, step)
+    }
+  }
+
+  prove every r in 0..@lanes.size {
+    every step: Int {
+      @lanes[r].earlier.has(step) == is_earlier(@payload, @delivery.order, @events, r, step)
+    }
+  }
+
+  prove every r in 0..@lanes.size {
+    every step: Int {
+      @lanes[r].overtaken.has(step) == is_overtaken(@payload, @delivery.order, @events, r, step)
+    }
+  }
 }
 
 fn sends(payload: Payload, event: Event) -> Bool { payload is :states or event.source is none }
+
+// Whether this is the message of the last of these events.
+spec fn describes_message(
+  message: Message,
+  payload: Payload,
+  order: Order,
+  events: [Event],
+) -> Bool {
+  at = events.size - 1
+  at >= 0 and every step: Int {
+    message.follows.has(step) == rules.comes_before(payload, order, events, step, at)
+      and message.carries.has(step) == match payload {
+        :updates => step == at
+        :states => rules.has_update(payload, events, events[at].replica, step)
+      }
+  }
+}
+
+spec fn describes_lane(
+  lane: Lane,
+  payload: Payload,
+  order: Order,
+  events: [Event],
+  replica: Int,
+) -> Bool {
+  (every step: Int {
+    lane.updates.has(step) == rules.has_update(payload, events, replica, step)
+  })
+    and (every step: Int {
+      lane.received.has(step) == rules.has_received(events, replica, step)
+    })
+    and (every step: Int {
+      (lane.last_source is some(source) and source == step)
+        == rules.has_just_received(events, replica, step)
+    })
+    and (every step: Int {
+      lane.earlier.has(step) == is_earlier(payload, order, events, replica, step)
+    })
+    and (every step: Int {
+      lane.overtaken.has(step) == is_overtaken(payload, order, events, replica, step)
+    })
+}
+
+spec fn is_earlier(
+  payload: Payload,
+  order: Order,
+  events: [Event],
+  replica: Int,
+  step: Int,
+) -> Bool {
+  rules.is_message(payload, events, step) and match order {
+    :causal => rules.has_heard(events, replica, step)
+    :per_sender => events[step].replica == replica
+    :any_order => false
+  }
+}
+
+spec fn is_overtaken(
+  payload: Payload,
+  order: Order,
+  events: [Event],
+  replica: Int,
+  step: Int,
+) -> Bool {
+  any other in 0..events.size {
+    rules.comes_before(payload, order, events, step, other)
+      and rules.has_received(events, replica, other)
+  }
+}

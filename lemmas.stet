@@ -1,0 +1,45 @@
+// What one more event does to each of the terms in rules.stet.
+
+import ./rules {
+  comes_before, has_heard, has_just_received, has_received, has_update, is_message, leads_to,
+}
+import ./timeline { Event, Order, Payload }
+
+internal proof fn received_after(events: [Event], next: Event) {
+  claim every replica: Int, message: Int {
+    has_received(events + [next], replica, message)
+      == (has_received(events, replica, message)
+        or (next.replica == replica and next.source is some(source) and source == message))
+  }
+
+  claim every replica: Int, message: Int {
+    has_just_received(events + [next], replica, message)
+      == if next.replica == replica {
+        next.source is some(source) and source == message
+      } else {
+        has_just_received(events, replica, message)
+      }
+  }
+}
+
+internal proof fn heard_after(events: [Event], next: Event) {
+  require if next.source is some(source) { source < events.size }
+  claim every replica: Int, step: Int {
+    has_heard(events + [next], replica, step)
+      == (has_heard(events, replica, step)
+        or (next.replica == replica
+          and (step == events.size
+            or (next.source is some(source)
+              and (step == source or leads_to(events, step, source))))))
+  }
+}
+
+internal proof fn order_is_settled(payload: Payload, order: Order, events: [Event], count: Int) {
+  require 0 <= count <= events.size
+  claim every a: Int, b: Int {
+    if b < count {
+      comes_before(payload, order, events[..count], a, b)
+        == comes_before(payload, order, events, a, b)
+    }
+  }
+}

@@ -1,0 +1,102 @@
+// What the claims mean by receiving, order and permission. These look only at a list of events, and
+// are never compiled.
+
+import ./timeline { Delivery, Event, Order, Payload }
+
+// Whether a chain of steps and messages leads from the step `step` to this replica.
+internal spec fn has_heard(events: [Event], replica: Int, step: Int) -> Bool {
+  claim if result { 0 <= step < events.size }
+  claim if 0 <= step < events.size and events[step].replica == replica { result }
+
+  last = events.last() else return false
+  at = events.size - 1
+  if has_heard(events[..at], replica, step) { return true }
+  if last.replica != replica { return false }
+  step == at
+    or (last.source is some(source)
+      and source < at
+      and has_heard(events[..source + 1], events[source].replica, step))
+}
+
+// Whether a chain of steps and messages leads from step a to a later step b.
+internal spec fn leads_to(events: [Event], a: Int, b: Int) -> Bool {
+  0 <= a < b < events.size and has_heard(events[..b + 1], events[b].replica, a)
+}
+
+internal spec fn is_edit(events: [Event], step: Int) -> Bool {
+  0 <= step < events.size and events[step].source is none
+}
+
+internal spec fn is_message(payload: Payload, events: [Event], step: Int) -> Bool {
+  0 <= step < events.size and (payload is :states or events[step].source is none)
+}
+
+internal spec fn has_received(events: [Event], replica: Int, message: Int) -> Bool {
+  any event in events {
+    event.replica == replica and event.source is some(source) and source == message
+  }
+}
+
+// Whether a replica has made or received an update. A state passes on all that its sender had.
+internal spec fn has_update(payload: Payload, events: [Event], replica: Int, update: Int) -> Bool {
+  is_edit(events, update) and match payload {
+    :updates => events[update].replica == replica or has_received(events, replica, update)
+    :states => has_heard(events, replica, update)
+  }
+}
+
+// Whether an order puts message a before message b.
+internal spec fn comes_before(
+  payload: Payload,
+  order: Order,
+  events: [Event],
+  a: Int,
+  b: Int,
+) -> Bool {
+  is_message(payload, events, a) and a < b < events.size and match order {
+    :causal => leads_to(events, a, b)
+    :per_sender => events[a].replica == events[b].replica
+    :any_order => false
+  }
+}
+
+// Whether a replica's latest step was to receive this message.
+internal spec fn has_just_received(events: [Event], replica: Int, message: Int) -> Bool {
+  last = events.last() else return false
+  if last.replica != replica {
+    return has_just_received(events[..events.size - 1], replica, message)
+  }
+
+  last.source is some(source) and source == message
+}
+
+// Whether the conditions let `next` follow these events.
+internal spec fn allows(
+  payload: Payload,
+  delivery: Delivery,
+  events: [Event],
+  next: Event,
+) -> Bool {
+  source = next.source else return true
+  if not is_message(payload, events, source) or events[source].replica == next.replica {
+    return false
+  }
+
+  if has_received(events, next.replica, source) {
+    return delivery.repeats is :any_time
+      or (delivery.repeats is :back_to_back and has_just_received(events, next.replica, source))
+  }
+
+  match payload {
+    :updates => every other in 0..events.size {
+      if comes_before(payload, delivery.order, events, other, source) {
+        has_update(payload, events, next.replica, other)
+      }
+    }
+    :states => every other in 0..events.size {
+      if comes_before(payload, delivery.order, events, source, other) {
+        not has_received(events, next.replica, other)
+      }
+    }
+  }
+}
