@@ -3,6 +3,7 @@
 import ./concurrency
 import ./drawing
 import ./history { History }
+import ./rules
 import ./run { Run }
 import ./timeline { Replica, Timeline }
 
@@ -18,6 +19,15 @@ pub type Divergence<Edit, View> {
   pub readonly shown: List<View>,
   internal readonly timeline: Timeline,
 }
+  // The history is the timeline's, so its conditions allow it.
+  claim @history.steps.size == @timeline.events.size
+  claim every at, step in @history.steps { step.event() == @timeline.events[at] }
+
+  claim @left != @right and @left_view != @right_view
+  claim every update: Int {
+    rules.has_update(@timeline.payload, @timeline.events, @left, update)
+      == rules.has_update(@timeline.payload, @timeline.events, @right, update)
+  }
 
 pub Divergence<Edit: Shown, View: Shown> is Shown {
   fn text(self) -> Text { drawing.draw(self) }

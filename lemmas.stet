@@ -43,3 +43,12 @@ internal proof fn order_is_settled(payload: Payload, order: Order, events: [Even
     }
   }
 }
+
+// A replica hears nothing between its steps.
+internal proof fn heard_at_latest_step(events: [Event], replica: Int) {
+  claim every step: Int {
+    has_heard(events, replica, step)
+      == (events.find_last_where(event => event.replica == replica) is some(at)
+        and has_heard(events[..at + 1], replica, step))
+  }
+}

@@ -26,6 +26,9 @@ internal type Run<State: Copy + Owned, Edit: Copy + Owned + Equal, Message: Copy
   sent: List<Message?> = [],
   pub readonly shown: List<View> = [],
 }
+  // The timeline has vouched for every step.
+  claim @steps.size == @timeline.events.size
+  claim every at, step in @steps { step.event() == @timeline.events[at] }
 
 internal fn Run.new(
   behavior: Behavior<State, Edit, Message, View>,
@@ -42,6 +45,8 @@ internal fn Run.offered(self, replica: Replica) -> List<Edit> { @behavior.edits(
 
 // Takes a step, or fails and changes nothing. Every step of every history comes through here.
 internal fn Run.play(edit self, step: Step<Edit>) fails Refusal {
+  claim if succeeds and step is :makes(replica, change) { (old self).offered(replica).has(change) }
+
   event = step.event()
   if @timeline.refusal(event) is some(refusal) { fail refusal }
   if step is :makes(replica, change) and not @offered(replica).has(change) { fail :not_offered }
@@ -72,6 +77,14 @@ internal fn Run.peers(self) -> List<Replica> { @timeline.peers(@latest()) }
 // Returns two replicas that have the same updates and show different things, the lower first. Call
 // it at the start and after each step, since it only looks at what the latest step changed.
 internal fn Run.disagreement(self) -> (Replica, Replica)? {
+  claim if result is some((a, b)) {
+    a < b and @timeline.have_same_updates(a, b) and @views[a] != @views[b]
+  }
+
+  claim if result is none {
+    every other in @peers() { @views[other] == @views[@latest()] }
+  }
+
   latest = @latest()
   peer = try @peers().first_where(other => @views[other] != @views[latest])
   (min(peer, latest), max(peer, latest))
