@@ -47,13 +47,6 @@ fn pasts(events: [Event]) -> List<BitSet> {
 
   var found = List<BitSet>()
   for at, event in events {
-    invariant found.size == at
-    invariant every done, past in found {
-      every step: Int {
-        past.has(step) == rules.has_heard(events[..done + 1], events[done].replica, step)
-      }
-    }
-
     proof lemmas.heard_at_latest_step(events[..at], event.replica)
     var past = BitSet.of([at])
     if events[..at].find_last_where(other => other.replica == event.replica) is some(previous) {

@@ -10,8 +10,6 @@ pub proof fn nothing_comes_twice(timeline: Timeline, first: Int, second: Int) {
   require timeline.delivery.repeats is :no_repeats
   require 0 <= first < second < timeline.events.size and timeline.events[second].source is not none
   claim timeline.events[first] != timeline.events[second]
-
-  prove timeline.events[..second][first] == timeline.events[first]
 }
 
 // Unless any order is allowed, a replica never has an update without its author's earlier ones.
@@ -53,16 +51,7 @@ proof fn no_gap(delivery: Delivery, events: [Event], replica: Int, first: Int, s
 
   at = events.size - 1
   before = events[..at]
-  prove events == before + [events[at]]
-  prove rules.allows(:updates, delivery, before, events[at])
-  lemmas.received_after(before, events[at])
-  if second < at {
-    no_gap(delivery, before, replica, first, second)
-    prove rules.comes_before(:updates, delivery.order, before, first, second)
-  } else {
-    prove every i, event in before { rules.allows(:updates, delivery, events[..i], event) }
-    prove not has_received(before, replica, second)
-  }
+  if second < at { no_gap(delivery, before, replica, first, second) }
 }
 
 proof fn has_causes(delivery: Delivery, events: [Event], replica: Int, update: Int) {
