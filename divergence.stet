@@ -54,6 +54,14 @@ pub fn Divergence.updates(self) -> List<Size> { @timeline.updates(@left) }
 
 // Returns the pairs of those updates that were made without knowing of each other, even indirectly.
 pub fn Divergence.concurrent(self) -> List<(Size, Size)> {
+  claim every a: Size, b: Size {
+    result.has((a, b))
+      == (a < b
+        and rules.has_update(@timeline.payload, @timeline.events, @left, a)
+        and rules.has_update(@timeline.payload, @timeline.events, @left, b)
+        and not rules.leads_to(@timeline.events, a, b))
+  }
+
   concurrency.pairs(@timeline.events, @updates())
 }
 

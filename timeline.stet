@@ -100,7 +100,13 @@ pub fn Timeline.new(payload: Payload, delivery: Delivery, replicas: Size) -> Tim
 pub fn Timeline.replicas(self) -> Size { @lanes.size }
 
 // Returns the updates that a replica has made or received, oldest first.
-pub fn Timeline.updates(self, replica: Replica) -> List<Size> { @lanes[replica].updates.list() }
+pub fn Timeline.updates(self, replica: Replica) -> List<Size> {
+  claim every update: Size {
+    result.has(update) == rules.has_update(@payload, @events, replica, update)
+  }
+
+  @lanes[replica].updates.list()
+}
 
 pub fn Timeline.have_same_updates(self, a: Replica, b: Replica) -> Bool {
   claim result == every update: Int {
@@ -208,16 +214,8 @@ pub fn Timeline.record(edit self, event: Event) fails Refusal {
   proof lemmas.received_after(before.events, event)
   proof lemmas.heard_after(before.events, event)
   proof lemmas.order_is_settled(@payload, @delivery.order, @events, at)
-  prove @events[..at] == before.events and @events == before.events + [event]
-  prove if event.source is some(source) {
-    describes_message(
-      before.messages[source],
-      @payload,
-      @delivery.order,
-      before.events[..source + 1],
-    )
-  }
 
+  // A message follows the same ones now as when it was sent.
   prove if event.source is some(source) {
     every step: Int {
       before.messages[source].follows.has(step)
@@ -229,6 +227,7 @@ pub fn Timeline.record(edit self, event: Event) fails Refusal {
     }
   }
 
+  // The parts of `describes_lane`, which is too large to prove in one piece.
   prove every r in 0..@lanes.size {
     every step: Int {
       @lanes[r].updates.has(step) == rules.has_update(@payload, @events, r, step)
