@@ -73,7 +73,7 @@ internal fn Divergence.lanes(self) -> List<Replica> {
   lanes
 }
 
-// What "smaller" means, with what matters most first.
+// What "smaller" means, with what matters most first. The last two only make the names tidy.
 internal data Bulk {
   edits: Size,
   replicas: Size,

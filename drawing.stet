@@ -88,9 +88,7 @@ fn arrival(timeline: Timeline, at: Size, source: Size) -> Text {
 
 fn concurrent_updates<Edit: Shown, View>(found: Divergence<Edit, View>) -> Text {
   pairs = found.concurrent()
-  if pairs.is_empty() {
-    return "No two of these updates are concurrent, so look at how they were delivered."
-  }
+  if pairs.is_empty() { return "No concurrent updates are involved." }
 
   var lines = List<Text>()
   for group in pairs.chunks_by(pair => pair.0) {

@@ -37,7 +37,7 @@ test "an idle replica has no lane, and an update that the two lack isn't named" 
        2  o<------+  A receives D1        1
        3  o<------+  A receives D1 again  2
 
-    No two of these updates are concurrent, so look at how they were delivered.
+    No concurrent updates are involved.
     """
 }
 

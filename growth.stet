@@ -41,7 +41,7 @@ internal fn Growth.new(
 }
 
 // Makes up to `edits` edits with some deliveries between them. From there, it delivers everything
-// else `orders` times over, each time in another order.
+// else `orders` times over, each time in a random order.
 internal fn Growth.explore(edit self, edits: Size, orders: Size) fails Divergence<Edit, View> {
   if divergence.of(@run) is some(found) { fail found }
   for _ in 0..edits {
@@ -102,8 +102,8 @@ fn Growth.deliver_everything(edit self) fails Divergence<Edit, View> {
 
 fn Growth.play(edit self, step: Step<Edit>) fails Divergence<Edit, View> {
   @run.play(step) catch refusal {
-    // Deliveries are chosen from those that are allowed, and edits from those on offer.
-    panic("an offered edit must equal itself, which NaN doesn't: {refusal.explanation}")
+    if refusal is :not_offered { panic("an edit has to equal itself, so it can't hold a NaN") }
+    panic("deliveries are chosen from those that are allowed")
   }
 
   if divergence.of(@run) is some(found) { fail found }

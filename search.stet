@@ -16,7 +16,7 @@ pub data Options {
   // The most replicas and edits in one history.
   replicas: ReplicaCount = 4,
   edits: Count = 20,
-  // How many times each history's outstanding updates are delivered, each time in another order.
+  // How many times each history's outstanding updates are delivered, each time in a random order.
   orders: Count = 3,
   seed: Int = 0,
 }
