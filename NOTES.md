@@ -18,3 +18,18 @@
 5. Operations that are called concurrent really are, and none that are concurrent is left out.
 6. I'm never told that my replicas agree if they disagreed, or if nothing was compared.
 7. The same type, conditions and options give the same report every time.
+
+## Other rules
+- Replicas are compared at the start, and after every step, so a disagreement counts even if a later
+  update would hide it. A replica isn't compared with its own past.
+- Smaller means fewer edits, then fewer replicas, and then fewer steps.
+- Reduction may hand a replica's steps to another, renumber replicas, and add the deliveries that let
+  them catch up. It never changes an edit's value.
+- After the first divergence, `histories` more are grown, none with more edits, and the smallest
+  result is reported. If a type has several flaws, that may show another than the first one found.
+- A comparison of replicas that have no updates yet can fail, but isn't counted in `comparisons`.
+- A replica that takes no step has no lane, unless it's one of the two that disagree.
+- An edit or a view is drawn in quotes if it's empty, has space at an end or has a control character.
+- A panic in the user's functions isn't caught or reduced.
+- NaN doesn't equal itself. So a view that holds one is a disagreement, and an edit that holds one
+  is a panic.
