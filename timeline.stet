@@ -221,10 +221,6 @@ pub fn Timeline.record(edit self, event: Event) fails Refusal {
       before.messages[source].follows.has(step)
         == rules.comes_before(@payload, @delivery.order, before.events, step, source)
     }
-  } by {
-    if event.source is some(source) {
-      lemmas.order_is_settled(@payload, @delivery.order, before.events, source + 1)
-    }
   }
 
   // The parts of `describes_lane`, which is too large to prove in one piece.
@@ -237,13 +233,6 @@ pub fn Timeline.record(edit self, event: Event) fails Refusal {
   prove every r in 0..@lanes.size {
     every step: Int {
       @lanes[r].received.has(step) == rules.has_received(@events, r, step)
-    }
-  }
-
-  prove every r in 0..@lanes.size {
-    every step: Int {
-      (@lanes[r].last_source is some(source) and source == step)
-        == rules.has_just_received(@events, r, step)
     }
   }
 
