@@ -1,7 +1,7 @@
 import random
 import ./run { Behavior }
 import ./tests/model
-import ./timeline { Delivery, Payload }
+import ./timeline { Delivery, Order, Payload }
 
 fn nothing(_replica: Replica) -> Int { 0 }
 fn one_edit(_state: Int) -> List<Int> { [0] }
@@ -10,10 +10,15 @@ fn receive(edit _state: Int, _message: Int) -> Int? { 0 }
 fn view(state: Int) -> Int { state }
 
 // Grows a history of five edits on three replicas, for a type that can't diverge.
-fn grown(payload: Payload, delivery: Delivery, seed: Int) -> Run<Int, Int, Int, Int> {
+fn grown(
+  payload: Payload,
+  delivery: Delivery,
+  seed: Int,
+  orders: Size = 2,
+) -> Run<Int, Int, Int, Int> {
   behavior = Behavior { payload, start: nothing, edits: one_edit, perform, receive, view }
   var growth = Growth.new(Run.new(behavior, delivery, 3), random.new(seed))
-  growth.explore(5, 2)
+  growth.explore(5, orders)
   growth.run
 }
 
@@ -41,4 +46,24 @@ test "histories use all the freedom that the conditions give" {
     events = grown(payload, given, seed).timeline.events
     any at, event in events { not model.allows(payload, stricter, events[..at], event) }
   }
+}
+
+// The run that's left is the last of the orders, so asking for one more shows the next.
+test "each order delivers the same edits, and the orders differ" {
+  payload = each(Payload.all)
+  delivery = Delivery { order: each(Order.all), repeats: :no_repeats }
+  var varied = 0
+  for seed in 0..10 {
+    branch = grown(payload, delivery, seed, orders: 0).steps
+    endings = List.filled_by(4, more => grown(payload, delivery, seed, orders: more + 1).steps)
+    for steps in endings {
+      expect steps[..branch.size] == branch
+      expect steps[branch.size..].all(step => step is :receives(_, _))
+    }
+
+    if endings.any(steps => steps != endings[0]) { varied += 1 }
+  }
+
+  // A few histories leave so little to deliver that their orders come out the same.
+  expect varied >= 7
 }
