@@ -1,6 +1,9 @@
 import random
+import ./history { History }
 import ./run { Behavior }
 import ./tests/model
+import ./tests/playing
+import ./tests/samples
 import ./timeline { Delivery, Order, Payload }
 
 fn nothing(_replica: Replica) -> Int { 0 }
@@ -66,4 +69,44 @@ test "each order delivers the same edits, and the orders differ" {
 
   // A few histories leave so little to deliver that their orders come out the same.
   expect varied >= 7
+}
+
+fn growing(
+  behavior: Behavior<Int, Int, Int, Int>,
+  delivery: Delivery,
+  seed: Int,
+) -> Growth<Int, Int, Int, Int> {
+  Growth.new(Run.new(behavior, delivery, 4), random.new(seed))
+}
+
+fn blank(_state: Int) -> Int { 0 }
+
+// Views don't steer the growth. So with them hidden, the same history is grown to its end, and the
+// model can say where it should have stopped.
+test "growth stops at the first disagreement of any pair, in whichever order that comes" (
+  delivery: Delivery,
+  seed: Int,
+) {
+  subject =
+    [samples.last_to_arrive(), samples.summed_totals(), samples.counter()][seed.floor_mod(3)]
+  var growth = growing(subject.behavior, delivery, seed)
+  for orders in 1..=2 {
+    var blind = growing(Behavior { ..subject.behavior, view: blank }, delivery, seed)
+    blind.explore(3, orders)
+    whole = History { replicas: 4, steps: blind.run.steps }
+    if playing.steps_to_disagree(subject.behavior, whole) is some(count) {
+      expect growth.explore(3, 2) fails found and found.history.steps == whole.steps[..count]
+      return
+    }
+  }
+
+  expect growth.explore(3, 2) succeeds
+}
+
+test "growth counts every comparison" (payload: Payload, delivery: Delivery, seed: Int) {
+  behavior = Behavior { payload, start: nothing, edits: one_edit, perform, receive, view }
+  var growth = growing(behavior, delivery, seed)
+  growth.explore(3, 1)
+  expect growth.comparisons
+    == playing.comparisons(payload, History { replicas: 4, steps: growth.run.steps })
 }

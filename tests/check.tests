@@ -1,8 +1,11 @@
 import replicas { Delivery, Options, Order, Repeats, Replica }
+import sim
+import tasks
 import ./lists
 import ./registers
 import ./samples
 import ./sets
+import ./tallies
 
 const strict = Delivery { order: :causal, repeats: :no_repeats }
 const quick = Options { histories: 100, edits: 8 }
@@ -92,4 +95,29 @@ test "a merge that's only wrong for a stale state diverges exactly when one may 
   may_be_stale = delivery.order is not :causal or delivery.repeats is :any_time
   outcome = registers.trusts_the_sender().check(delivery, quick) fails :diverged(_)
   expect outcome == may_be_stale
+}
+
+// With so many replicas, the second edit comes before they all have the first. By the time that
+// they all have the same updates, they agree.
+test "two of several replicas that only disagree along the way are reported" {
+  subject = tallies.tally(tallies.one, tallies.wrong_at_total(_, 1))
+  options = Options { histories: 1, replicas: 30, edits: 2, orders: 1, seed: each(0..10) }
+  expect subject.check(strict, options) fails :diverged(found) and found.updates().size == 1
+}
+
+fn zero(_replica: Replica) -> F64 { 0.0 }
+fn offer(_state: F64, amount: F64) -> List<F64> { [amount] }
+fn keep(edit state: F64, other: F64) { state = other }
+fn same(state: F64) -> F64 { state }
+fn over_itself(state: F64) -> F64 { state / state }
+
+test "a view that holds a NaN is a disagreement" {
+  subject = replicas.merging(zero, offer(_, 1.0), keep, keep, over_itself)
+  expect subject.check(strict, quick) fails :diverged(found) and found.left_view.is_nan()
+}
+
+test "an edit that holds a NaN is a panic, and isn't passed over" {
+  subject = replicas.merging(zero, offer(_, 0.0 / 0.0), keep, keep, same)
+  sim.allow_panics(1)
+  expect tasks.isolated(() => subject.check(strict, quick)) fails tasks.StopReport { .. }
 }

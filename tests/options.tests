@@ -1,38 +1,11 @@
 // What each option does, as a user can see it. A type's functions can't keep a log, so these types
 // give away what the search did by diverging, or by how many comparisons they allow.
 
-import replicas { Agreement, Delivery, Options, Replica, Subject }
+import replicas { Agreement, Delivery, Options }
 import ./samples
+import ./tallies { one, own_amount, tally, up_to, wrong_at_total, wrong_on_replica }
 
 const strict = Delivery { order: :causal, repeats: :no_repeats }
-
-data Tally { replica: Replica, total: Int = 0 }
-
-// A counter that sends amounts. Its replicas agree, unless `view` gives away which one is which.
-fn tally(
-  take edits: fn(Tally) -> List<Int>,
-  take view: fn(Tally) -> Int,
-) -> Subject<Tally, Int, Int, Int> {
-  replicas.applying(start, edits, add_and_send, add, view)
-}
-
-fn start(replica: Replica) -> Tally { Tally { replica } }
-fn add(edit state: Tally, amount: Int) { state.total += amount }
-fn one(_state: Tally) -> List<Int> { [1] }
-fn up_to(_state: Tally, most: Size) -> List<Int> { List.filled_by(most, at => at + 1) }
-
-fn add_and_send(edit state: Tally, amount: Int) -> Int {
-  state.total += amount
-  amount
-}
-
-fn wrong_at_total(state: Tally, total: Int) -> Int {
-  if state.total == total { state.replica } else { state.total }
-}
-
-fn wrong_on_replica(state: Tally, replica: Replica) -> Int {
-  if state.replica == replica { -state.total } else { state.total }
-}
 
 test "the longest history has exactly as many edits as the options allow" {
   edits = each(1, 2, 7, 25)
@@ -79,8 +52,6 @@ test "any edit on offer may be chosen, however far down the list it is" {
     orders: 1,
   }) fails :diverged(_)
 }
-
-fn own_amount(state: Tally) -> List<Int> { [state.replica + 1] }
 
 test "any replica may be the one that edits" {
   subject = tally(own_amount, wrong_at_total(_, each(1..=6)))

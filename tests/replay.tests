@@ -1,4 +1,5 @@
-import replicas { Agreement, Delivery, History }
+import ../replicas { Agreement, Delivery, History }
+import ./playing
 import ./samples
 
 const strict = Delivery { order: :causal, repeats: :no_repeats }
@@ -61,4 +62,30 @@ test "an edit that isn't on offer, or a replica that doesn't exist, is refused" 
 
 test "a history in which nothing is compared doesn't pass" {
   expect samples.counter().replay(loose, only(:makes(0, 1))) fails :nothing_compared
+}
+
+test "it stops at the first disagreement of any pair, or else counts every comparison" (
+  delivery: Delivery,
+  seed: Int,
+) {
+  subjects = [
+    samples.counter(),
+    samples.larger_total(),
+    samples.summed_totals(),
+    samples.last_to_arrive(),
+  ]
+
+  for subject in subjects {
+    payload = subject.behavior.payload
+    given = playing.random_history(payload, delivery, 12, seed)
+    comparisons = playing.comparisons(payload, given)
+    if playing.steps_to_disagree(subject.behavior, given) is some(count) {
+      expect subject.replay(delivery, given) fails :diverged(found)
+        and found.history == History { ..given, steps: given.steps[..count] }
+    } else if comparisons == 0 {
+      expect subject.replay(delivery, given) fails :nothing_compared
+    } else {
+      expect subject.replay(delivery, given) == Agreement { histories: 1, comparisons }
+    }
+  }
 }

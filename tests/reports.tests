@@ -1,45 +1,13 @@
 // Checks whatever the search reports against the model, and by playing it with no help from the
 // package's own bookkeeping.
 
-import ../history { History, Step }
 import ../replicas { Delivery, Options, Subject }
-import ../timeline { Event }
 import ./lists
 import ./model
+import ./playing
 import ./registers
 import ./samples
 import ./sets
-
-fn event_of<Edit>(step: Step<Edit>) -> Event {
-  match step {
-    :makes(replica, _) => Event { replica, source: none }
-    :receives(replica, source) => Event { replica, source }
-  }
-}
-
-// Returns what each replica shows at the end.
-fn played<State: Copy + Owned, Edit: Copy + Owned + Equal + Shown, Message: Copy + Owned, View: Copy + Owned + Equal + Shown>(
-  subject: Subject<State, Edit, Message, View>,
-  recorded: History<Edit>,
-) -> List<View> {
-  behavior = subject.behavior
-  var states = List.filled_by(recorded.replicas, replica => behavior.start(replica))
-  var sent = List<Message?>()
-  for step in recorded.steps {
-    match step {
-      :makes(replica, change) => {
-        if not behavior.edits(states[replica]).has(change) { panic("the edit isn't on offer") }
-        sent.push(behavior.perform(edit states[replica], change))
-      }
-      :receives(replica, source) => {
-        message = copy (sent[source] else panic("nothing was sent"))
-        sent.push(behavior.receive(edit states[replica], message))
-      }
-    }
-  }
-
-  states.map(state => behavior.view(state))
-}
 
 fn expect_a_true_report<State: Copy + Owned, Edit: Copy + Owned + Equal + Shown, Message: Copy + Owned, View: Copy + Owned + Equal + Shown>(
   subject: Subject<State, Edit, Message, View>,
@@ -49,14 +17,16 @@ fn expect_a_true_report<State: Copy + Owned, Edit: Copy + Owned + Equal + Shown,
   options = Options { histories: 20, edits: 14, replicas: 5, seed }
   subject.check(delivery, options) catch :diverged(found) {
     payload = subject.behavior.payload
-    events = found.history.steps.map(step => event_of(step))
+    events = playing.events(found.history.steps)
     expect every at, event in events { model.allows(payload, delivery, events[..at], event) }
 
     updates = model.updates(payload, events, found.left)
     expect found.left != found.right and updates == model.updates(payload, events, found.right)
     expect found.updates() == updates
 
-    views = played(subject, found.history)
+    shown = playing.views(subject.behavior, found.history)
+    expect found.shown == List.filled_by(events.size, at => shown[at + 1][events[at].replica])
+    views = shown[events.size]
     expect views[found.left] == found.left_view and views[found.right] == found.right_view
     expect found.left_view != found.right_view
 
