@@ -1,4 +1,7 @@
 import ./replicas { Delivery, History, Step, Subject }
+import ./tests/histories
+import ./tests/model
+import ./tests/playing
 import ./tests/samples
 
 fn report(subject: Subject<Int, Int, Int, Int>, count: Int, steps: [Step<Int>]) -> Text {
@@ -38,6 +41,129 @@ test "an idle replica has no lane, and an update that the two lack isn't named" 
        3  o<------+  A receives D1 again  2
 
     No concurrent updates are involved.
+    """
+}
+
+test "every concurrent pair is named, and no other" {
+  steps: List<Step<Int>> = [
+    :makes(0, 1),
+    :makes(1, 1),
+    :makes(1, 1),
+    :receives(2, 0),
+    :makes(2, 2),
+    :receives(0, 1),
+    :receives(0, 2),
+    :receives(0, 4),
+    :receives(1, 4),
+    :receives(1, 0),
+  ]
+
+  expect report(samples.last_to_arrive(), 3, steps) == """
+    A and B have the same updates (A1, B1, B2, C1), but disagree.
+      A shows 2
+      B shows 1
+
+    step  A   B   C                 then shows
+       0  *   |   |  A makes A1: 1  1
+       1  |   *   |  B makes B1: 1  1
+       2  |   *   |  B makes B2: 1  1
+       3  +------>o  C receives A1  1
+       4  |   |   *  C makes C1: 2  2
+       5  o<--+   |  A receives B1  1
+       6  o<--+   |  A receives B2  1
+       7  o<------+  A receives C1  2
+       8  |   o<--+  B receives C1  2
+       9  +-->o   |  B receives A1  1
+
+    A1 (1) is concurrent with B1 (1), B2 (1).
+    B1 (1) is concurrent with C1 (2).
+    B2 (1) is concurrent with C1 (2).
+    """
+}
+
+// Each update's name and edit, as in "B2 (1)", by the position of its step.
+fn operations(steps: [Step<Int>]) -> Map<Size, Text> {
+  var named = Map<Size, Text>(), made = [0; 4]
+  for at, step in steps {
+    :makes(replica, change) = step else continue
+    made[replica] += 1
+    named[at] = "{["A", "B", "C", "D"][replica]}{made[replica]} ({change})"
+  }
+
+  named
+}
+
+// Reads back the pairs that a report calls concurrent.
+fn pairs_in(text: Str) -> List<(Text, Text)> {
+  var pairs = List<(Text, Text)>()
+  for line in text.lines() {
+    (first, rest) = line.cut_text(" is concurrent with ")
+    others = rest else continue
+    for other in others.trim_suffix(".").split_text(", ") { pairs.push((first, other)) }
+  }
+
+  pairs
+}
+
+test "the text names exactly the pairs that the model finds concurrent" (
+  delivery: Delivery,
+  seed: Int,
+) {
+  if histories.diverging(samples.last_to_arrive().behavior, delivery, seed) is some(found) {
+    events = playing.events(found.history.steps)
+    updates = model.updates(:updates, events, found.left)
+    named = operations(found.history.steps)
+    var expected = List<(Text, Text)>()
+    for a in updates {
+      for b in updates {
+        if a < b and not model.leads_to(events, a, b) { expected.push((named[a], named[b])) }
+      }
+    }
+
+    expect pairs_in("{found}") == expected
+  }
+}
+
+test "a message arrives again only if the same replica has had it, however long ago" {
+  steps: List<Step<Int>> = [:makes(0, 1), :receives(1, 0), :receives(2, 0), :receives(1, 0)]
+
+  expect report(samples.counter(), 3, steps).lines()[6..9] == [
+    "   1  +-->o   |  B receives A1        1",
+    "   2  +------>o  C receives A1        1",
+    "   3  +-->o   |  B receives A1 again  2",
+  ]
+}
+
+fn no_text(_replica: Replica) -> Text { "" }
+fn odd_texts(_text: Text) -> List<Text> { ["a\nb", "tea "] }
+fn write(edit text: Text, written: Text) { text = written }
+fn same_text(text: Text) -> Text { text }
+
+fn write_and_send(edit text: Text, written: Text) -> Text {
+  text = written
+  written
+}
+
+test "an odd edit or view is quoted wherever it's drawn" {
+  subject = replicas.applying(no_text, odd_texts, write_and_send, write, same_text)
+  crossed = History<Text> {
+    replicas: 2,
+    steps: [:makes(0, "a\nb"), :makes(1, "tea "), :receives(1, 0), :receives(0, 1)],
+  }
+
+  strict = Delivery { order: :causal, repeats: :no_repeats }
+  expect subject.replay(strict, crossed) fails :diverged(found) and "{found}" == """
+    A and B have the same updates (A1, B1), but disagree.
+      A shows "tea "
+      B shows "a\\nb"
+
+    step  A   B                      then shows
+       0  *   |  A makes A1: "a\\nb"  "a\\nb"
+       1  |   *  B makes B1: "tea "  "tea "
+       2  +-->o  B receives A1       "a\\nb"
+       3  o<--+  A receives B1       "tea "
+
+    A1 ("a\\nb") is concurrent with B1 ("tea ").
     """
 }
 
