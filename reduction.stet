@@ -16,9 +16,9 @@ internal data Reduction<State: Copy + Owned, Edit: Copy + Owned + Equal, Message
 
 // Reduces `best` until no single removal makes it smaller.
 internal fn Reduction.run(edit self) {
-  _ = @attempt(@best.history.steps, _ => true)  // This sheds the replicas that never act.
   loop {
     before = @best.bulk()
+    _ = @attempt(@best.history.steps, _ => true)  // This sheds the replicas that never act.
     @remove_steps(edits: true)
     @remove_replicas()
     @remove_steps(edits: false)
@@ -101,8 +101,10 @@ fn Reduction.play(self, steps: [Step<Edit>], keeps: fn(Size) -> Bool) -> Diverge
     if keeps(at) { _ = lanes.push_unique(step.event().replica) }
   }
 
-  replicas = max(2, 1 + (try lanes.max()))
+  // With no steps, all that's left to find is a disagreement at the start.
+  replicas = max(2, 1 + (lanes.max() else @best.right))
   var run = Run.new(@behavior, @best.timeline.delivery, replicas)
+  if divergence.of(run) is some(found) { return found }
 
   // For each of the old steps, the new one whose message takes the place of its own. A lost update
   // has none. A lost state has its replica's state from just before.

@@ -1,7 +1,10 @@
 import ./history { History }
 import ./replicas { Subject }
+import ./tests/histories
 import ./tests/lists
+import ./tests/registers
 import ./tests/samples
+import ./tests/sets
 import ./timeline { Delivery }
 
 const strict = Delivery { order: :causal, repeats: :no_repeats }
@@ -80,4 +83,103 @@ test "a merge of a removed step takes the state from before it" {
 
   expect reduced(samples.summed_totals(), strict, large).steps
     == [:makes(0, 2), :receives(1, 0), :receives(0, 1)]
+}
+
+test "a replica that a removal leaves idle goes too" {
+  large = History<Int> {
+    replicas: 4,
+    steps: [
+      :makes(0, 2),
+      :makes(0, 3),
+      :makes(0, 1),
+      :receives(1, 1),
+      :receives(1, 0),
+      :receives(2, 1),
+    ],
+  }
+
+  unordered = Delivery { ..strict, order: :any_order }
+  expect reduced(registers.trusts_the_sender(), unordered, large) == History {
+    replicas: 2,
+    steps: [:makes(0, 2), :makes(0, 3), :receives(1, 1), :receives(1, 0)],
+  }
+}
+
+test "replicas that start apart shed the others" {
+  expect reduced(samples.uneven_start(), strict, History<Int> { replicas: 10, steps: [] })
+    == History { replicas: 2, steps: [] }
+}
+
+test "an edit that can only go once a replica has gone is removed too" {
+  large = History<Int> {
+    replicas: 4,
+    steps: [:makes(1, 2), :makes(2, 2), :receives(2, 0), :receives(0, 1), :receives(0, 2)],
+  }
+
+  expect reduced(samples.summed_totals(), strict, large)
+    == History { replicas: 2, steps: [:makes(0, 2), :receives(1, 0), :receives(0, 1)] }
+}
+
+test "a replica whose edit is needed hands it to another" {
+  large = History<sets.Edit> {
+    replicas: 3,
+    steps: [
+      :makes(0, :add(:tea)),
+      :receives(1, 0),
+      :makes(1, :remove(:tea)),
+      :makes(2, :add(:tea)),
+      :receives(1, 3),
+      :receives(2, 0),
+      :receives(2, 2),
+    ],
+  }
+
+  expect reduced(sets.untagged(), strict, large).replicas == 2
+}
+
+// Cuts out one step, and the deliveries of whatever is no longer sent.
+fn without<Edit: Copy + Owned>(whole: History<Edit>, cut: Size) -> History<Edit> {
+  var steps = List<Step<Edit>>(), moved_to = Map<Size, Size>()
+  for at, step in whole.steps {
+    if at == cut { continue }
+    steps.push(match step {
+      :makes(_, _) => step
+      :receives(replica, source) => :receives(replica, moved_to.get(source) else continue)
+    })
+
+    moved_to[at] = steps.size - 1
+  }
+
+  History { replicas: whole.replicas, steps }
+}
+
+fn expect_a_full_reduction<State: Copy + Owned, Edit: Copy + Owned + Equal + Shown, Message: Copy + Owned, View: Copy + Owned + Equal + Shown>(
+  subject: Subject<State, Edit, Message, View>,
+  delivery: Delivery,
+  seed: Int,
+) {
+  large = (histories.diverging(subject.behavior, delivery, seed) else return).history
+  small = reduced(subject, delivery, large)
+  expect reduced(subject, delivery, small) == small
+  for cut in 0..small.steps.size {
+    expect not (subject.replay(delivery, without(small, cut)) fails :diverged(_))
+  }
+
+  // No edit is changed, or made up.
+  var unused = large.steps.filter(step => step is :makes(_, _))
+  for step in small.steps {
+    :makes(_, change) = step else continue
+    at = unused.find_where(other => other is :makes(_, original) and original == change)
+    unused.remove_range(0, 1 + (at else panic("the edit isn't in the larger history")))
+  }
+}
+
+test "no further removal keeps a reduced history diverging" (delivery: Delivery, seed: Int) {
+  expect_a_full_reduction(samples.counter(), delivery, seed)
+  expect_a_full_reduction(samples.last_to_arrive(), delivery, seed)
+  expect_a_full_reduction(samples.summed_totals(), delivery, seed)
+  expect_a_full_reduction(sets.observed_remove(), delivery, seed)
+  expect_a_full_reduction(sets.untagged(), delivery, seed)
+  expect_a_full_reduction(lists.growable_array(:by_time_alone), delivery, seed)
+  expect_a_full_reduction(registers.trusts_the_sender(), delivery, seed)
 }
