@@ -4,7 +4,7 @@ import ./run { Behavior }
 import ./tests/model
 import ./tests/playing
 import ./tests/samples
-import ./timeline { Delivery, Order, Payload }
+import ./timeline { Delivery, Event, Order, Payload }
 
 fn nothing(_replica: Replica) -> Int { 0 }
 fn one_edit(_state: Int) -> List<Int> { [0] }
@@ -49,6 +49,41 @@ test "histories use all the freedom that the conditions give" {
     events = grown(payload, given, seed).timeline.events
     any at, event in events { not model.allows(payload, stricter, events[..at], event) }
   }
+}
+
+fn sources(events: [Event], replica: Replica) -> List<Size> {
+  events.filter(event => event.replica == replica).filter_map(event => event.source)
+}
+
+test "any waiting update may be the next to arrive, and any old one may come again" {
+  var firsts = Set<Int>(), lasts = Set<Int>()
+  for seed in 0..500 {
+    events =
+      grown(:updates, Delivery { order: :any_order, repeats: :any_time }, seed).timeline.events
+    arrived = sources(events, 0)
+    oldest_first = Set.of(arrived).keys().sorted()
+    if oldest_first.size < 5 { continue }
+
+    firsts.add(try oldest_first.find(arrived[0]))
+    last = arrived[arrived.size - 1]
+    if arrived.count(source => source == last) > 1 { lasts.add(try oldest_first.find(last)) }
+  }
+
+  expect firsts.size == 5 and lasts.size == 5
+}
+
+test "some histories are all offline, and in some every replica hears of each edit before the next" {
+  payload = each(Payload.all)
+  strict = Delivery { order: :causal, repeats: :no_repeats }
+  histories = List.filled_by(100, seed => grown(payload, strict, seed).timeline.events)
+  expect histories.any(events => events[..5].all(event => event.source is none))
+  expect histories.any(events => every at, event in events {
+    if event.source is none {
+      every replica in 1..3 {
+        model.updates(payload, events[..at], replica) == model.updates(payload, events[..at], 0)
+      }
+    }
+  })
 }
 
 // The run that's left is the last of the orders, so asking for one more shows the next.
