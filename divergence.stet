@@ -37,6 +37,8 @@ pub Divergence<Edit: Shown, View: Shown> is Shown {
 internal fn of<State: Copy + Owned, Edit: Copy + Owned + Equal, Message: Copy + Owned, View: Copy + Owned + Equal>(
   run: Run<State, Edit, Message, View>,
 ) -> Divergence<Edit, View>? {
+  claim (result is none) == run.agrees()
+
   (left, right) = try run.disagreement()
   Divergence {
     history: History { replicas: run.timeline.replicas(), steps: run.steps },

@@ -43,6 +43,8 @@ internal fn Growth.new(
 // Makes up to `edits` edits with some deliveries between them. From there, it delivers everything
 // else `orders` times over, each time in a random order.
 internal fn Growth.explore(edit self, edits: Size, orders: Size) fails Divergence<Edit, View> {
+  claim succeeds == @run.agrees()
+
   if divergence.of(@run) is some(found) { fail found }
   for _ in 0..edits {
     for _ in 0..@rng.between(0, @habits.news) { _ = @deliver_news(@next_replica()) }
@@ -64,6 +66,9 @@ fn Growth.next_replica(edit self) -> Replica {
 
 // Makes an edit, unless no replica has one to offer.
 fn Growth.make_edit(edit self) fails Divergence<Edit, View> {
+  proved require @run.agrees()
+  claim succeeds == @run.agrees()
+
   first = @next_replica()
   replicas = @run.timeline.replicas()
   for turn in 0..replicas {
@@ -77,6 +82,9 @@ fn Growth.make_edit(edit self) fails Divergence<Edit, View> {
 
 // Returns false if the replica already has every update.
 fn Growth.deliver_news(edit self, replica: Replica) -> Bool fails Divergence<Edit, View> {
+  proved require @run.agrees()
+  claim succeeds == @run.agrees()
+
   source = @rng.choice(@run.timeline.news(replica)) else return false
   @play(:receives(replica, source))
   @deliver_old_news()
@@ -84,6 +92,9 @@ fn Growth.deliver_news(edit self, replica: Replica) -> Bool fails Divergence<Edi
 }
 
 fn Growth.deliver_old_news(edit self) fails Divergence<Edit, View> {
+  proved require @run.agrees()
+  claim succeeds == @run.agrees()
+
   for _ in 0..@rng.between(0, @habits.old_news) {
     replica = @next_replica()
     if @rng.choice(@run.timeline.old_news(replica)) is some(source) {
@@ -93,6 +104,9 @@ fn Growth.deliver_old_news(edit self) fails Divergence<Edit, View> {
 }
 
 fn Growth.deliver_everything(edit self) fails Divergence<Edit, View> {
+  proved require @run.agrees()
+  claim succeeds == @run.agrees()
+
   var behind = List.filled_by(@run.timeline.replicas(), replica => Replica(replica))
   while not behind.is_empty() {
     at = @rng.below(behind.size)
@@ -101,6 +115,9 @@ fn Growth.deliver_everything(edit self) fails Divergence<Edit, View> {
 }
 
 fn Growth.play(edit self, step: Step<Edit>) fails Divergence<Edit, View> {
+  proved require @run.agrees()
+  claim succeeds == @run.agrees()
+
   @run.play(step) catch refusal {
     if refusal is :not_offered { panic("an edit has to equal itself, so it can't hold a NaN") }
     panic("deliveries are chosen from those that are allowed")

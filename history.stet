@@ -16,6 +16,11 @@ pub type Step<Edit> =
 pub data History<Edit> { replicas: ReplicaCount, steps: List<Step<Edit>> }
 
 internal fn Step.event(self) -> Event {
+  claim if self is :makes(replica, _) { result.replica == replica and result.source is none }
+  claim if self is :receives(replica, source) {
+    result.replica == replica and result.source == source
+  }
+
   match self {
     :makes(replica, _) => Event { replica, source: none }
     :receives(replica, source) => Event { replica, source }

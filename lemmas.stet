@@ -34,6 +34,23 @@ internal proof fn heard_after(events: [Event], next: Event) {
   }
 }
 
+internal proof fn others_keep_their_updates(payload: Payload, events: [Event], next: Event) {
+  require if next.source is some(source) { source < events.size }
+  require every event in events {
+    if event.source is some(source) { source < events.size }
+  }
+
+  claim every replica: Int, update: Int {
+    if replica != next.replica {
+      has_update(payload, events + [next], replica, update)
+        == has_update(payload, events, replica, update)
+    }
+  }
+
+  received_after(events, next)
+  heard_after(events, next)
+}
+
 internal proof fn order_is_settled(payload: Payload, order: Order, events: [Event], count: Int) {
   require 0 <= count <= events.size
   claim every a: Int, b: Int {

@@ -45,6 +45,12 @@ internal spec fn has_update(payload: Payload, events: [Event], replica: Int, upd
   }
 }
 
+internal spec fn have_same_updates(payload: Payload, events: [Event], a: Int, b: Int) -> Bool {
+  every update: Int {
+    has_update(payload, events, a, update) == has_update(payload, events, b, update)
+  }
+}
+
 // Whether an order puts message a before message b.
 internal spec fn comes_before(
   payload: Payload,
