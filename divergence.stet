@@ -37,7 +37,7 @@ pub Divergence<Edit: Shown, View: Shown> is Shown {
 internal fn of<State: Copy + Owned, Edit: Copy + Owned + Equal, Message: Copy + Owned, View: Copy + Owned + Equal>(
   run: Run<State, Edit, Message, View>,
 ) -> Divergence<Edit, View>? {
-  claim (result is none) == run.agrees()
+  claim if run.others_agree() { (result is none) == run.agrees() }
 
   (left, right) = try run.disagreement()
   Divergence {

@@ -3,7 +3,7 @@
 import random { Rng }
 import ./divergence { Divergence }
 import ./history { Step }
-import ./run { Run }
+import ./run { Run, always_agreed }
 import ./timeline { Replica }
 
 // How the replicas behave in one history. These are drawn afresh for each, since some bugs need a
@@ -43,7 +43,7 @@ internal fn Growth.new(
 // Makes up to `edits` edits with some deliveries between them. From there, it delivers everything
 // else `orders` times over, each time in a random order.
 internal fn Growth.explore(edit self, edits: Size, orders: Size) fails Divergence<Edit, View> {
-  claim succeeds == @run.agrees()
+  claim if succeeds and (old @run).others_agree() { (old @run).agrees() and always_agreed() }
 
   if divergence.of(@run) is some(found) { fail found }
   for _ in 0..edits {
@@ -66,8 +66,7 @@ fn Growth.next_replica(edit self) -> Replica {
 
 // Makes an edit, unless no replica has one to offer.
 fn Growth.make_edit(edit self) fails Divergence<Edit, View> {
-  proved require @run.agrees()
-  claim succeeds == @run.agrees()
+  claim if succeeds and (old @run).agrees() { @run.agrees() and always_agreed() }
 
   first = @next_replica()
   replicas = @run.timeline.replicas()
@@ -82,8 +81,7 @@ fn Growth.make_edit(edit self) fails Divergence<Edit, View> {
 
 // Returns false if the replica already has every update.
 fn Growth.deliver_news(edit self, replica: Replica) -> Bool fails Divergence<Edit, View> {
-  proved require @run.agrees()
-  claim succeeds == @run.agrees()
+  claim if succeeds and (old @run).agrees() { @run.agrees() and always_agreed() }
 
   source = @rng.choice(@run.timeline.news(replica)) else return false
   @play(:receives(replica, source))
@@ -92,8 +90,7 @@ fn Growth.deliver_news(edit self, replica: Replica) -> Bool fails Divergence<Edi
 }
 
 fn Growth.deliver_old_news(edit self) fails Divergence<Edit, View> {
-  proved require @run.agrees()
-  claim succeeds == @run.agrees()
+  claim if succeeds and (old @run).agrees() { @run.agrees() and always_agreed() }
 
   for _ in 0..@rng.between(0, @habits.old_news) {
     replica = @next_replica()
@@ -104,8 +101,7 @@ fn Growth.deliver_old_news(edit self) fails Divergence<Edit, View> {
 }
 
 fn Growth.deliver_everything(edit self) fails Divergence<Edit, View> {
-  proved require @run.agrees()
-  claim succeeds == @run.agrees()
+  claim if succeeds and (old @run).agrees() { @run.agrees() and always_agreed() }
 
   var behind = List.filled_by(@run.timeline.replicas(), replica => Replica(replica))
   while not behind.is_empty() {
@@ -115,8 +111,7 @@ fn Growth.deliver_everything(edit self) fails Divergence<Edit, View> {
 }
 
 fn Growth.play(edit self, step: Step<Edit>) fails Divergence<Edit, View> {
-  proved require @run.agrees()
-  claim succeeds == @run.agrees()
+  claim if succeeds and (old @run).agrees() { @run.agrees() and always_agreed() }
 
   @run.play(step) catch refusal {
     if refusal is :not_offered { panic("an edit has to equal itself, so it can't hold a NaN") }

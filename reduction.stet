@@ -137,9 +137,6 @@ fn play_if_possible<State: Copy + Owned, Edit: Copy + Owned + Equal, Message: Co
   step: Step<Edit>,
   stand_ins: [Size?],
 ) -> Bool {
-  proved require run.agrees()
-  claim result or run.agrees()
-
   moved: Step<Edit> = match step {
     :makes(_, _) => step
     :receives(replica, source) => :receives(replica, stand_ins[source] else return false)

@@ -99,6 +99,8 @@ pub fn applying<State: Copy + Owned, Edit: Copy + Owned + Equal + Shown, Update:
 // the smallest one that it can find.
 pub fn Subject.check(self, delivery: Delivery, options: Options = Options {}) -> ignorable Agreement
     fails Problem<Edit, View> {
+  claim if succeeds { run.always_agreed() and result.comparisons != 0 }
+
   comparisons = Search { behavior: @behavior, delivery, options }.run() catch found {
     fail :diverged(found)
   }
@@ -110,6 +112,11 @@ pub fn Subject.check(self, delivery: Delivery, options: Options = Options {}) ->
 // Plays one history, such as one that used to diverge, and compares the replicas after each step.
 pub fn Subject.replay(self, delivery: Delivery, recorded: History<Edit>) -> ignorable Agreement
     fails Problem<Edit, View> {
+  claim if succeeds { run.always_agreed() and result.comparisons > 0 }
+  claim if succeeds {
+    Run.play.calls.size == recorded.steps.size and Run.play never failed
+  }
+
   var played = Run.new(@behavior, delivery, recorded.replicas), comparisons = 0
   if divergence.of(played) is some(found) { fail :diverged(found) }
   for position, step in recorded.steps {

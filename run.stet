@@ -34,15 +34,6 @@ internal type Run<State: Copy + Owned, Edit: Copy + Owned + Equal, Message: Copy
 
   claim @states.size == @timeline.replicas() and @views.size == @states.size
 
-  // Once there are steps, any disagreement involves the latest one's replica.
-  claim if @timeline.events.last() is some(last) {
-    every a in 0..@views.size {
-      every b in 0..@views.size {
-        a == last.replica or b == last.replica or pair_agrees(@timeline, @views, a, b)
-      }
-    }
-  }
-
 spec fn pair_agrees<View: Equal>(timeline: Timeline, views: [View], a: Int, b: Int) -> Bool {
   if a != b and rules.have_same_updates(timeline.payload, timeline.events, a, b) {
     views[a] == views[b]
@@ -53,8 +44,21 @@ spec fn pair_agrees<View: Equal>(timeline: Timeline, views: [View], a: Int, b: I
 
 // Whether every two replicas that have the same updates show the same thing.
 internal spec fn Run.agrees(self) -> Bool {
+  opaque
   every a in 0..@views.size {
     every b in 0..@views.size { pair_agrees(@timeline, @views, a, b) }
+  }
+}
+
+// Whether that's so of the pairs that the latest step left alone. At the start, there's no such
+// step.
+internal spec fn Run.others_agree(self) -> Bool {
+  opaque
+  last = @timeline.events.last() else return true
+  every a in 0..@views.size {
+    every b in 0..@views.size {
+      a == last.replica or b == last.replica or pair_agrees(@timeline, @views, a, b)
+    }
   }
 }
 
@@ -62,16 +66,28 @@ spec fn Run.has_current_views(self) -> Bool {
   every replica, state in @states { identical(@views[replica], @behavior.view(state)) }
 }
 
+// Does nothing. It marks each point that a history reaches, at its start and after each step, so
+// that a claim can speak of them all, whether or not the code compares the replicas there.
+internal fn reach(_agrees: ProofOnly<Bool>) {}
+
+// Whether all pairs agreed at every point that any history has reached.
+internal spec fn always_agreed() -> Bool {
+  every reach(agrees) returned _ { agrees }
+}
+
 internal fn Run.new(
   behavior: Behavior<State, Edit, Message, View>,
   delivery: Delivery,
   replicas: Size,
 ) -> Run<State, Edit, Message, View> {
-  claim result.has_current_views()
+  claim result.steps.is_empty() and result.has_current_views()
+  claim always_agreed() == result.agrees()
 
   states = List.filled_by(replicas, replica => behavior.start(replica))
   views = states.map(state => behavior.view(state))
-  Run { behavior, timeline: Timeline(behavior.payload, delivery, replicas), states, views }
+  run = Run { behavior, timeline: Timeline(behavior.payload, delivery, replicas), states, views }
+  reach(proof_only(run.agrees()))
+  run
 }
 
 // Returns the edits that a replica could make now.
@@ -79,11 +95,10 @@ internal fn Run.offered(self, replica: Replica) -> List<Edit> { @behavior.edits(
 
 // Takes a step, or fails and changes nothing. Every step of every history comes through here.
 internal fn Run.play(edit self, step: Step<Edit>) fails Refusal {
-  // No history goes on past a disagreement, which a later step might hide.
-  proved require @agrees()
-
   claim if succeeds and step is :makes(replica, change) { (old self).offered(replica).has(change) }
   claim if fails { identical(self, old self) }
+  claim if (old self).agrees() { @others_agree() }
+  claim if succeeds { always_agreed() == @agrees() }
   claim if (old self).has_current_views() { @has_current_views() }
 
   event = step.event()
@@ -107,6 +122,7 @@ internal fn Run.play(edit self, step: Step<Edit>) fails Refusal {
   @shown.push(view)
 
   proof lemmas.others_keep_their_updates(@timeline.payload, (old self).timeline.events, event)
+  reach(proof_only(@agrees()))
 }
 
 // Returns the replica of the latest step. Only its view can have changed since the step before.
@@ -115,14 +131,14 @@ fn Run.latest(self) -> Replica { @timeline.events.last()?.replica else 0 }
 // Returns the replicas that the latest step's can be compared with.
 internal fn Run.peers(self) -> List<Replica> { @timeline.peers(@latest()) }
 
-// Returns two replicas that have the same updates and show different things, the lower first. It
-// only has to look at what the latest step changed, since they all agreed before that.
+// Returns two replicas that have the same updates and show different things, the lower first. Call
+// it at the start and after each step, since it only looks at what the latest step changed.
 internal fn Run.disagreement(self) -> (Replica, Replica)? {
   claim if result is some((a, b)) {
     a < b and @timeline.have_same_updates(a, b) and @views[a] != @views[b]
   }
 
-  claim (result is none) == @agrees()
+  claim if @others_agree() { (result is none) == @agrees() }
   claim if result is none {
     every other in @peers() { @views[other] == @views[@latest()] }
   }

@@ -5,7 +5,7 @@ import ./divergence { Divergence }
 import ./growth { Growth }
 import ./history { ReplicaCount }
 import ./reduction { Reduction }
-import ./run { Behavior, Run }
+import ./run { Behavior, Run, always_agreed }
 import ./timeline { Delivery }
 
 pub type Count = Size where it >= 1
@@ -29,6 +29,8 @@ internal data Search<State: Copy + Owned, Edit: Copy + Owned + Equal, Message: C
 
 // Returns how many comparisons were made, if every one agreed.
 internal fn Search.run(self) -> Int fails Divergence<Edit, View> {
+  claim if succeeds { always_agreed() }
+
   var comparisons = 0
   for index in 0..@options.histories {
     comparisons += @explore(index, @options.edits) catch found { fail @smallest(found) }
@@ -60,6 +62,8 @@ fn Search.reduced(self, take found: Divergence<Edit, View>) -> Divergence<Edit, 
 
 // The histories grow with their index. The last has `most_edits` edits, and all of the replicas.
 fn Search.explore(self, index: Size, most_edits: Size) -> Int fails Divergence<Edit, View> {
+  claim if succeeds { always_agreed() }
+
   var rng = random.stream(@options.seed, index)
   edits = most_edits.mul_div(index + 1, @options.histories, :ceiling)
     else panic("it's at most most_edits")
