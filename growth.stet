@@ -22,7 +22,7 @@ internal type Growth<State: Copy + Owned, Edit: Copy + Owned + Equal, Message: C
   rng: Rng,
   habits: Habits,
   acting: Replica = 0,
-  pub readonly comparisons: Int = 0,
+  pub readonly comparisons: Size = 0,
 }
 
 internal fn Growth.new(
@@ -43,10 +43,14 @@ internal fn Growth.new(
 // Makes up to `edits` edits with some deliveries between them. From there, it delivers everything
 // else `orders` times over, each time in a random order.
 internal fn Growth.explore(edit self, edits: Size, orders: Size) fails Divergence<Edit, View> {
-  claim if succeeds and (old @run).others_agree() { (old @run).agrees() and always_agreed() }
+  claim if succeeds and (old @run).others_agree() { (old @run).agrees() }
+  claim if succeeds and (old @run).others_agree() { always_agreed() }
+  claim if succeeds { Growth.deliver_everything.calls.size == orders }
 
   if divergence.of(@run) is some(found) { fail found }
   for _ in 0..edits {
+    invariant if (old @run).others_agree() { @run.agrees() and always_agreed() }
+
     for _ in 0..@rng.between(0, @habits.news) { _ = @deliver_news(@next_replica()) }
     @deliver_old_news()
     @make_edit()
@@ -54,6 +58,8 @@ internal fn Growth.explore(edit self, edits: Size, orders: Size) fails Divergenc
 
   branch = copy @run
   for _ in 0..orders {
+    invariant if (old @run).others_agree() { branch.agrees() and always_agreed() }
+
     @run = branch
     @deliver_everything()
   }

@@ -3,6 +3,7 @@
 pub module
 
 import ./divergence
+import ./growth { Growth }
 import ./history
 import ./run { Behavior, Run }
 import ./search { Search }
@@ -99,7 +100,10 @@ pub fn applying<State: Copy + Owned, Edit: Copy + Owned + Equal + Shown, Update:
 // the smallest one that it can find.
 pub fn Subject.check(self, delivery: Delivery, options: Options = Options {}) -> ignorable Agreement
     fails Problem<Edit, View> {
-  claim if succeeds { run.always_agreed() and result.comparisons != 0 }
+  claim if succeeds { run.always_agreed() and result.comparisons > 0 }
+  claim if succeeds {
+    Growth.explore.calls.size == result.histories == options.histories
+  }
 
   comparisons = Search { behavior: @behavior, delivery, options }.run() catch found {
     fail :diverged(found)

@@ -29,7 +29,8 @@ internal data Search<State: Copy + Owned, Edit: Copy + Owned + Equal, Message: C
 
 // Returns how many comparisons were made, if every one agreed.
 internal fn Search.run(self) -> Int fails Divergence<Edit, View> {
-  claim if succeeds { always_agreed() }
+  claim if succeeds { always_agreed() and result >= 0 }
+  claim if succeeds { Growth.explore.calls.size == @options.histories }
 
   var comparisons = 0
   for index in 0..@options.histories {
@@ -62,7 +63,13 @@ fn Search.reduced(self, take found: Divergence<Edit, View>) -> Divergence<Edit, 
 
 // The histories grow with their index. The last has `most_edits` edits, and all of the replicas.
 fn Search.explore(self, index: Size, most_edits: Size) -> Int fails Divergence<Edit, View> {
-  claim if succeeds { always_agreed() }
+  require index < @options.histories
+  claim if succeeds { always_agreed() and result >= 0 }
+  claim Growth.explore.calls.size == 1
+  claim before Run.new(_, _, replicas) { replicas <= @options.replicas }
+  claim before Growth.explore(_, edits, orders) {
+    edits <= most_edits and orders == @options.orders
+  }
 
   var rng = random.stream(@options.seed, index)
   edits = most_edits.mul_div(index + 1, @options.histories, :ceiling)
