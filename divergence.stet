@@ -38,6 +38,7 @@ internal fn of<State: Copy + Owned, Edit: Copy + Owned + Equal, Message: Copy + 
   run: Run<State, Edit, Message, View>,
 ) -> Divergence<Edit, View>? {
   claim if run.others_agree() { (result is none) == run.agrees() }
+  claim if result is some(found) { found.timeline.delivery == run.timeline.delivery }
 
   (left, right) = try run.disagreement()
   Divergence {

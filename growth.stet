@@ -24,6 +24,7 @@ internal type Growth<State: Copy + Owned, Edit: Copy + Owned + Equal, Message: C
   acting: Replica = 0,
   pub readonly comparisons: Size = 0,
 }
+  claim every method { @run.timeline.delivery == old @run.timeline.delivery }
 
 internal fn Growth.new(
   take run: Run<State, Edit, Message, View>,
@@ -46,6 +47,7 @@ internal fn Growth.explore(edit self, edits: Size, orders: Size) fails Divergenc
   claim if succeeds and (old @run).others_agree() { (old @run).agrees() }
   claim if succeeds and (old @run).others_agree() { always_agreed() }
   claim if succeeds { Growth.deliver_everything.calls.size == orders }
+  claim if fails found { found.timeline.delivery == @run.timeline.delivery }
 
   if divergence.of(@run) is some(found) { fail found }
   for _ in 0..edits {
@@ -73,6 +75,7 @@ fn Growth.next_replica(edit self) -> Replica {
 // Makes an edit, unless no replica has one to offer.
 fn Growth.make_edit(edit self) fails Divergence<Edit, View> {
   claim if succeeds and (old @run).agrees() { @run.agrees() and always_agreed() }
+  claim if fails found { found.timeline.delivery == @run.timeline.delivery }
 
   first = @next_replica()
   replicas = @run.timeline.replicas()
@@ -88,6 +91,7 @@ fn Growth.make_edit(edit self) fails Divergence<Edit, View> {
 // Returns false if the replica already has every update.
 fn Growth.deliver_news(edit self, replica: Replica) -> Bool fails Divergence<Edit, View> {
   claim if succeeds and (old @run).agrees() { @run.agrees() and always_agreed() }
+  claim if fails found { found.timeline.delivery == @run.timeline.delivery }
 
   source = @rng.choice(@run.timeline.news(replica)) else return false
   @play(:receives(replica, source))
@@ -97,6 +101,7 @@ fn Growth.deliver_news(edit self, replica: Replica) -> Bool fails Divergence<Edi
 
 fn Growth.deliver_old_news(edit self) fails Divergence<Edit, View> {
   claim if succeeds and (old @run).agrees() { @run.agrees() and always_agreed() }
+  claim if fails found { found.timeline.delivery == @run.timeline.delivery }
 
   for _ in 0..@rng.between(0, @habits.old_news) {
     replica = @next_replica()
@@ -108,6 +113,7 @@ fn Growth.deliver_old_news(edit self) fails Divergence<Edit, View> {
 
 fn Growth.deliver_everything(edit self) fails Divergence<Edit, View> {
   claim if succeeds and (old @run).agrees() { @run.agrees() and always_agreed() }
+  claim if fails found { found.timeline.delivery == @run.timeline.delivery }
 
   var behind = List.filled_by(@run.timeline.replicas(), replica => Replica(replica))
   while not behind.is_empty() {
@@ -118,6 +124,7 @@ fn Growth.deliver_everything(edit self) fails Divergence<Edit, View> {
 
 fn Growth.play(edit self, step: Step<Edit>) fails Divergence<Edit, View> {
   claim if succeeds and (old @run).agrees() { @run.agrees() and always_agreed() }
+  claim if fails found { found.timeline.delivery == @run.timeline.delivery }
 
   @run.play(step) catch refusal {
     if refusal is :not_offered { panic("an edit has to equal itself, so it can't hold a NaN") }

@@ -8,10 +8,19 @@ import ./history { Step }
 import ./run { Behavior, Run }
 import ./timeline { Replica }
 
-internal data Reduction<State: Copy + Owned, Edit: Copy + Owned + Equal, Message: Copy + Owned, View: Copy + Owned + Equal> {
+internal type Reduction<State: Copy + Owned, Edit: Copy + Owned + Equal, Message: Copy + Owned, View: Copy + Owned + Equal> {
   behavior: Behavior<State, Edit, Message, View>,
   // The smallest so far.
-  best: Divergence<Edit, View>,
+  pub readonly best: Divergence<Edit, View>,
+}
+  // A smaller history is never found by loosening the conditions.
+  claim every method { @best.timeline.delivery == old @best.timeline.delivery }
+
+internal fn Reduction.new(
+  behavior: Behavior<State, Edit, Message, View>,
+  take found: Divergence<Edit, View>,
+) -> Reduction<State, Edit, Message, View> {
+  Reduction { behavior, best: found }
 }
 
 // Reduces `best` until no single removal makes it smaller.
@@ -96,6 +105,8 @@ fn Reduction.attempt(edit self, steps: [Step<Edit>], keeps: fn(Size) -> Bool) ->
 }
 
 fn Reduction.play(self, steps: [Step<Edit>], keeps: fn(Size) -> Bool) -> Divergence<Edit, View>? {
+  claim if result is some(found) { found.timeline.delivery == @best.timeline.delivery }
+
   var lanes = List<Replica>()
   for at, step in steps {
     if keeps(at) { _ = lanes.push_unique(step.event().replica) }

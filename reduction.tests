@@ -15,7 +15,7 @@ fn reduced<State: Copy + Owned, Edit: Copy + Owned + Equal + Shown, Message: Cop
   large: History<Edit>,
 ) -> History<Edit> {
   subject.replay(delivery, large) catch :diverged(found) {
-    var reduction = Reduction { behavior: subject.behavior, best: found }
+    var reduction = Reduction.new(subject.behavior, found)
     reduction.run()
     return reduction.best.history
   }

@@ -99,11 +99,13 @@ pub fn applying<State: Copy + Owned, Edit: Copy + Owned + Equal + Shown, Update:
 // Looks for a history that these conditions allow, in which two replicas disagree, and fails with
 // the smallest one that it can find.
 pub fn Subject.check(self, delivery: Delivery, options: Options = Options {}) -> ignorable Agreement
-    fails Problem<Edit, View> {
+    fails Problem<Edit, View> uses nothing {
   claim if succeeds { run.always_agreed() and result.comparisons > 0 }
   claim if succeeds {
     Growth.explore.calls.size == result.histories == options.histories
   }
+
+  claim if fails :diverged(found) { found.timeline.delivery == delivery }
 
   comparisons = Search { behavior: @behavior, delivery, options }.run() catch found {
     fail :diverged(found)
@@ -115,11 +117,13 @@ pub fn Subject.check(self, delivery: Delivery, options: Options = Options {}) ->
 
 // Plays one history, such as one that used to diverge, and compares the replicas after each step.
 pub fn Subject.replay(self, delivery: Delivery, recorded: History<Edit>) -> ignorable Agreement
-    fails Problem<Edit, View> {
+    fails Problem<Edit, View> uses nothing {
   claim if succeeds { run.always_agreed() and result.comparisons > 0 }
   claim if succeeds {
     Run.play.calls.size == recorded.steps.size and Run.play never failed
   }
+
+  claim if fails :diverged(found) { found.timeline.delivery == delivery }
 
   var played = Run.new(@behavior, delivery, recorded.replicas), comparisons = 0
   if divergence.of(played) is some(found) { fail :diverged(found) }

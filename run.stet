@@ -82,6 +82,7 @@ internal fn Run.new(
 ) -> Run<State, Edit, Message, View> {
   claim result.steps.is_empty() and result.has_current_views()
   claim always_agreed() == result.agrees()
+  claim result.timeline.delivery == delivery and result.timeline.payload == behavior.payload
 
   states = List.filled_by(replicas, replica => behavior.start(replica))
   views = states.map(state => behavior.view(state))
@@ -97,6 +98,7 @@ internal fn Run.offered(self, replica: Replica) -> List<Edit> { @behavior.edits(
 internal fn Run.play(edit self, step: Step<Edit>) fails Refusal {
   claim if succeeds and step is :makes(replica, change) { (old self).offered(replica).has(change) }
   claim if fails { identical(self, old self) }
+  claim @timeline.delivery == old @timeline.delivery
   claim if (old self).agrees() { @others_agree() }
   claim if succeeds { always_agreed() == @agrees() }
   claim if (old self).has_current_views() { @has_current_views() }

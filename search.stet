@@ -31,6 +31,7 @@ internal data Search<State: Copy + Owned, Edit: Copy + Owned + Equal, Message: C
 internal fn Search.run(self) -> Int fails Divergence<Edit, View> {
   claim if succeeds { always_agreed() and result >= 0 }
   claim if succeeds { Growth.explore.calls.size == @options.histories }
+  claim if fails found { found.timeline.delivery == @delivery }
 
   var comparisons = 0
   for index in 0..@options.histories {
@@ -43,6 +44,8 @@ internal fn Search.run(self) -> Int fails Divergence<Edit, View> {
 // Removing steps can get stuck, as when an edit names a position or an id that the removal changes.
 // So this searches again, among histories with no more edits, and reduces all that diverge.
 fn Search.smallest(self, take first: Divergence<Edit, View>) -> Divergence<Edit, View> {
+  claim if first.timeline.delivery == @delivery { result.timeline.delivery == @delivery }
+
   var best = @reduced(first)
   for index in 0..@options.histories {
     _ = @explore(index, best.bulk().edits) catch found {
@@ -56,7 +59,7 @@ fn Search.smallest(self, take first: Divergence<Edit, View>) -> Divergence<Edit,
 }
 
 fn Search.reduced(self, take found: Divergence<Edit, View>) -> Divergence<Edit, View> {
-  var reduction = Reduction { behavior: @behavior, best: found }
+  var reduction = Reduction.new(@behavior, found)
   reduction.run()
   reduction.best
 }
@@ -65,8 +68,12 @@ fn Search.reduced(self, take found: Divergence<Edit, View>) -> Divergence<Edit, 
 fn Search.explore(self, index: Size, most_edits: Size) -> Int fails Divergence<Edit, View> {
   require index < @options.histories
   claim if succeeds { always_agreed() and result >= 0 }
+  claim if fails found { found.timeline.delivery == @delivery }
   claim Growth.explore.calls.size == 1
-  claim before Run.new(_, _, replicas) { replicas <= @options.replicas }
+  claim before Run.new(_, delivery, replicas) {
+    delivery == @delivery and replicas <= @options.replicas
+  }
+
   claim before Growth.explore(_, edits, orders) {
     edits <= most_edits and orders == @options.orders
   }
