@@ -39,6 +39,12 @@ internal fn of<State: Copy + Owned, Edit: Copy + Owned + Equal, Message: Copy + 
 ) -> Divergence<Edit, View>? {
   claim if run.others_agree() { (result is none) == run.agrees() }
   claim if result is some(found) { found.timeline.delivery == run.timeline.delivery }
+  claim if result is some(found) {
+    identical(found.history.steps, run.steps)
+      and identical(found.shown, run.shown)
+      and identical(found.left_view, run.views[found.left])
+      and identical(found.right_view, run.views[found.right])
+  }
 
   (left, right) = try run.disagreement()
   Divergence {

@@ -100,6 +100,7 @@ pub fn applying<State: Copy + Owned, Edit: Copy + Owned + Equal + Shown, Update:
 // the smallest one that it can find.
 pub fn Subject.check(self, delivery: Delivery, options: Options = Options {}) -> ignorable Agreement
     fails Problem<Edit, View> uses nothing {
+  // Success means that no two replicas ever disagreed, in as many histories as were asked for.
   claim if succeeds { run.always_agreed() and result.comparisons > 0 }
   claim if succeeds {
     Growth.explore.calls.size == result.histories == options.histories

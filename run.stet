@@ -32,6 +32,7 @@ internal type Run<State: Copy + Owned, Edit: Copy + Owned + Equal, Message: Copy
   claim @steps.size == @timeline.events.size
   claim every at, step in @steps { step.event() == @timeline.events[at] }
 
+  // Each replica has a state and a view.
   claim @states.size == @timeline.replicas() and @views.size == @states.size
 
 spec fn pair_agrees<View: Equal>(timeline: Timeline, views: [View], a: Int, b: Int) -> Bool {
@@ -97,8 +98,24 @@ internal fn Run.offered(self, replica: Replica) -> List<Edit> { @behavior.edits(
 // Takes a step, or fails and changes nothing. Every step of every history comes through here.
 internal fn Run.play(edit self, step: Step<Edit>) fails Refusal {
   claim if succeeds and step is :makes(replica, change) { (old self).offered(replica).has(change) }
+  claim fails
+    == ((old @timeline).refusal(step.event()) is not none
+      or (step is :makes(replica, change) and not (old self).offered(replica).has(change)))
   claim if fails { identical(self, old self) }
+
+  // The step is recorded, with what its replica then showed, and no other replica is touched.
+  claim if succeeds {
+    identical(@steps, old @steps + [step])
+      and identical(@shown, old @shown + [@views[step.event().replica]])
+  }
+
+  claim every other, state in @states {
+    other == step.event().replica or identical(state, (old @states)[other])
+  }
+
   claim @timeline.delivery == old @timeline.delivery
+
+  // This is a condition and not a `proved require`, which importers would have to prove again.
   claim if (old self).agrees() { @others_agree() }
   claim if succeeds { always_agreed() == @agrees() }
   claim if (old self).has_current_views() { @has_current_views() }
