@@ -60,8 +60,6 @@ internal fn Growth.explore(edit self, edits: Size, orders: Size) fails Divergenc
 
   branch = copy @run
   for _ in 0..orders {
-    invariant if (old @run).others_agree() { branch.agrees() and always_agreed() }
-
     @run = branch
     @deliver_everything()
   }

@@ -46,9 +46,6 @@ internal proof fn others_keep_their_updates(payload: Payload, events: [Event], n
         == has_update(payload, events, replica, update)
     }
   }
-
-  received_after(events, next)
-  heard_after(events, next)
 }
 
 internal proof fn order_is_settled(payload: Payload, order: Order, events: [Event], count: Int) {
