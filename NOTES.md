@@ -32,4 +32,4 @@
 - An edit or a view is drawn in quotes if it's empty, has space at an end or has a control character.
 - A panic in the user's functions isn't caught or reduced.
 - NaN doesn't equal itself. So a view that holds one is a disagreement, and an edit that holds one
-  is a panic.
+  is a panic in `check`, and isn't on offer in `replay`.
