@@ -137,6 +137,23 @@ test "a replica whose edit is needed hands it to another" {
   expect reduced(sets.untagged(), strict, large).replicas == 2
 }
 
+test "a delivery is added where that lets an edit go" {
+  large = History<Int> {
+    replicas: 4,
+    steps: [
+      :makes(0, 2),
+      :makes(0, 2),
+      :receives(2, 1),
+      :makes(2, 2),
+      :receives(3, 0),
+      :receives(3, 1),
+    ],
+  }
+
+  expect reduced(samples.summed_totals(), strict, large).steps
+    == [:makes(0, 2), :receives(1, 0), :receives(0, 1)]
+}
+
 // Cuts out one step, and the deliveries of whatever is no longer sent.
 fn without<Edit: Copy + Owned>(whole: History<Edit>, cut: Size) -> History<Edit> {
   var steps = List<Step<Edit>>(), moved_to = Map<Size, Size>()
