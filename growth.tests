@@ -12,16 +12,17 @@ fn perform(edit _state: Int, _change: Int) -> Int { 0 }
 fn receive(edit _state: Int, _message: Int) -> Int? { 0 }
 fn view(state: Int) -> Int { state }
 
-// Grows a history of five edits on three replicas, for a type that can't diverge.
+// Grows a history on three replicas, for a type that can't diverge.
 fn grown(
   payload: Payload,
   delivery: Delivery,
   seed: Int,
   orders: Size = 2,
+  edits: Size = 5,
 ) -> Run<Int, Int, Int, Int> {
   behavior = Behavior { payload, start: nothing, edits: one_edit, perform, receive, view }
   var growth = Growth.new(Run.new(behavior, delivery, 3), random.new(seed))
-  growth.explore(5, orders)
+  growth.explore(edits, orders)
   growth.run
 }
 
@@ -84,6 +85,47 @@ test "some histories are all offline, and in some every replica hears of each ed
       }
     }
   })
+}
+
+// A stretch of a history in which no message passes between the sides, and which no such message
+// could lengthen. It may have edits before it, and after it.
+data Separation { events: List<Event>, is_first: Bool, is_last: Bool }
+
+fn separations(events: [Event], sides: [Int]) -> List<Separation> {
+  stretches = events.split_where(event => {
+    event.source is some(source) and sides[events[source].replica] != sides[event.replica]
+  })
+
+  with_edits = stretches.filter(stretch => stretch.any(event => event.source is none))
+  List.filled_by(with_edits.size, at => Separation {
+    events: with_edits[at],
+    is_first: at == 0,
+    is_last: at == with_edits.size - 1,
+  })
+}
+
+// Whether each side makes its share of 30 edits, while the replicas that share one stay in touch.
+fn Separation.is_long(self, sides: [Int]) -> Bool {
+  every replica, side in sides {
+    own = @events.filter(event => sides[event.replica] == side)
+    own.count(event => event.source is none) >= 30 / Set.of(sides).size
+      and (sides.count(other => other == side) == 1
+        or own.count(event => event.replica == replica and event.source is not none) >= 5)
+  }
+}
+
+// The rarest of these comes up about once in 500 histories.
+test "replicas are split in every way for half of a history's edits, early, late or throughout" {
+  payload = each(Payload.all)
+  delivery = Delivery { order: each(:causal, :any_order), repeats: :any_time }
+  histories = List.filled_by(
+    4000,
+    seed => grown(payload, delivery, seed, orders: 0, edits: 60).timeline.events,
+  )
+  for sides in [[0, 1, 2], [0, 0, 1], [0, 1, 0], [0, 1, 1]] {
+    long = histories.flat_map(events => separations(events, sides)).filter(it => it.is_long(sides))
+    expect Set.of(long.map(found => (found.is_first, found.is_last))).size == 4
+  }
 }
 
 // The run that's left is the last of the orders, so asking for one more shows the next.
