@@ -15,6 +15,8 @@ data Habits {
   news: Size,
   // The most deliveries that bring nothing, around each of those.
   old_news: Size,
+  // The side that each replica is on during an outage, when no message passes between the sides.
+  sides: List<Size>,
 }
 
 internal type Growth<State: Copy + Owned, Edit: Copy + Owned + Equal, Message: Copy + Owned, View: Copy + Owned + Equal> {
@@ -22,6 +24,7 @@ internal type Growth<State: Copy + Owned, Edit: Copy + Owned + Equal, Message: C
   rng: Rng,
   habits: Habits,
   acting: Replica = 0,
+  is_in_outage: Bool = false,
   pub readonly comparisons: Size = 0,
 }
   claim every method { @run.timeline.delivery == old @run.timeline.delivery }
@@ -36,13 +39,15 @@ internal fn Growth.new(
     stay: [0.0, 0.6, 0.9][draws.below(3)],
     news: [1, replicas, 2 * replicas, 6 * replicas][draws.below(4)],
     old_news: [0, 1, 2][draws.below(3)],
+    sides: List.filled_by(replicas, _ => Size(draws.below(replicas))),
   }
 
   Growth { run, rng: draws, habits }
 }
 
-// Makes up to `edits` edits with some deliveries between them. From there, it delivers everything
-// else `orders` times over, each time in a random order.
+// Makes up to `edits` edits with some deliveries between them, and with an outage for none, some or
+// all of them. From there, it delivers everything else `orders` times over, each time in a random
+// order.
 internal fn Growth.explore(edit self, edits: Size, orders: Size) fails Divergence<Edit, View> {
   claim if succeeds and (old @run).others_agree() { (old @run).agrees() }
   claim if succeeds and (old @run).others_agree() { always_agreed() }
@@ -50,14 +55,18 @@ internal fn Growth.explore(edit self, edits: Size, orders: Size) fails Divergenc
   claim if fails found { found.timeline.delivery == @run.timeline.delivery }
 
   if divergence.of(@run) is some(found) { fail found }
-  for _ in 0..edits {
+  outage_length = @none_some_or_all(edits)
+  outage_start = @none_some_or_all(edits - outage_length)
+  for turn in 0..edits {
     invariant if (old @run).others_agree() { @run.agrees() and always_agreed() }
 
+    @is_in_outage = outage_start <= turn < outage_start + outage_length
     for _ in 0..@rng.between(0, @habits.news) { _ = @deliver_news(@next_replica()) }
     @deliver_old_news()
     @make_edit()
   }
 
+  @is_in_outage = false
   branch = copy @run
   for _ in 0..orders {
     @run = branch
@@ -65,9 +74,22 @@ internal fn Growth.explore(edit self, edits: Size, orders: Size) fails Divergenc
   }
 }
 
+fn Growth.none_some_or_all(edit self, most: Size) -> Size {
+  some_of_it = @rng.between(0, most)
+  [0, some_of_it, most][@rng.below(3)]
+}
+
 fn Growth.next_replica(edit self) -> Replica {
   if not @rng.chance(@habits.stay) { @acting = @rng.below(@run.timeline.replicas()) }
   @acting
+}
+
+// Picks one of these messages, from those that an outage doesn't keep from the replica.
+fn Growth.pick_message(edit self, replica: Replica, sources: [Size]) -> Size? {
+  if not @is_in_outage { return @rng.choice(sources) }
+  sides = @habits.sides
+  events = @run.timeline.events
+  @rng.choice(sources.filter(source => sides[events[source].replica] == sides[replica]))
 }
 
 // Makes an edit, unless no replica has one to offer.
@@ -86,12 +108,12 @@ fn Growth.make_edit(edit self) fails Divergence<Edit, View> {
   }
 }
 
-// Returns false if the replica already has every update.
+// Returns false if no news can reach the replica. Outside an outage, it then has every update.
 fn Growth.deliver_news(edit self, replica: Replica) -> Bool fails Divergence<Edit, View> {
   claim if succeeds and (old @run).agrees() { @run.agrees() and always_agreed() }
   claim if fails found { found.timeline.delivery == @run.timeline.delivery }
 
-  source = @rng.choice(@run.timeline.news(replica)) else return false
+  source = @pick_message(replica, @run.timeline.news(replica)) else return false
   @play(:receives(replica, source))
   @deliver_old_news()
   true
@@ -103,7 +125,7 @@ fn Growth.deliver_old_news(edit self) fails Divergence<Edit, View> {
 
   for _ in 0..@rng.between(0, @habits.old_news) {
     replica = @next_replica()
-    if @rng.choice(@run.timeline.old_news(replica)) is some(source) {
+    if @pick_message(replica, @run.timeline.old_news(replica)) is some(source) {
       @play(:receives(replica, source))
     }
   }

@@ -58,7 +58,7 @@ fn sources(events: [Event], replica: Replica) -> List<Size> {
 
 test "any waiting update may be the next to arrive, and any old one may come again" {
   var firsts = Set<Int>(), lasts = Set<Int>()
-  for seed in 0..500 {
+  for seed in 0..3000 {
     events =
       grown(:updates, Delivery { order: :any_order, repeats: :any_time }, seed).timeline.events
     arrived = sources(events, 0)
