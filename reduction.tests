@@ -1,5 +1,6 @@
 import ./history { History }
 import ./replicas { Subject }
+import ./tests/counts { Counts }
 import ./tests/histories
 import ./tests/lists
 import ./tests/registers
@@ -83,6 +84,17 @@ test "a merge of a removed step takes the state from before it" {
 
   expect reduced(samples.summed_totals(), strict, large).steps
     == [:makes(0, 2), :receives(1, 0), :receives(0, 1)]
+}
+
+fn is_three_from_none_or_four_from_two(ours: Counts, theirs: Counts) -> Bool {
+  (counts.total(ours), counts.total(theirs)) is (0, 3) | (2, 4)
+}
+
+test "a merge of a removed step goes too, if the state from before it would hide the flaw" {
+  add = Step<Int>.makes(0, 1)
+  large = History { replicas: 2, steps: [add, add, add, add, :receives(1, 1), :receives(1, 3)] }
+  expect reduced(counts.counter(is_three_from_none_or_four_from_two), strict, large).steps
+    == [add, add, add, :receives(1, 2)]
 }
 
 test "a replica that a removal leaves idle goes too" {

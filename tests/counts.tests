@@ -1,0 +1,30 @@
+// Counters that keep a count for each replica, and whose merge gives up where a test asks it to.
+
+import replicas { Replica, Subject }
+
+pub data Counts { replica: Replica, made: [Int; 4] = [0; 4] }
+
+// Its replicas agree, unless `gives_up` is true of a state and the one that it's asked to merge.
+pub fn counter(take gives_up: fn(Counts, Counts) -> Bool) -> Subject<Counts, Int, Counts, Int> {
+  replicas.merging(start, one, add, merge(_, _, gives_up), total)
+}
+
+// Whether each has at least `limit` edits that the other lacks.
+pub fn are_far_apart(a: Counts, b: Counts, limit: Int) -> Bool {
+  total(joined(a, b)) - max(total(a), total(b)) >= limit
+}
+
+fn start(replica: Replica) -> Counts { Counts { replica } }
+fn one(_counts: Counts) -> List<Int> { [1] }
+fn add(edit counts: Counts, amount: Int) { counts.made[counts.replica] += amount }
+pub fn total(counts: Counts) -> Int { counts.made.sum() }
+
+fn joined(ours: Counts, theirs: Counts) -> Counts {
+  var both = ours
+  for replica, made in theirs.made { both.made[replica] = max(ours.made[replica], made) }
+  both
+}
+
+fn merge(edit counts: Counts, other: Counts, gives_up: fn(Counts, Counts) -> Bool) {
+  if not gives_up(counts, other) { counts = joined(counts, other) }
+}
