@@ -212,3 +212,11 @@ test "no further removal keeps a reduced history diverging" (delivery: Delivery,
   expect_a_full_reduction(lists.growable_array(:by_time_alone), delivery, seed)
   expect_a_full_reduction(registers.trusts_the_sender(), delivery, seed)
 }
+
+// A flaw that only shows for a few pairs of states is lost by the slightest change to a history.
+test "a history is fully reduced, whichever pairs of states a merge is wrong for" {
+  delivery = each(strict, Delivery { order: :any_order, repeats: :any_time })
+  for seed in 0..2000 {
+    expect_a_full_reduction(counts.counter(counts.are_unlucky(_, _, seed)), delivery, seed)
+  }
+}

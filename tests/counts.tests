@@ -1,5 +1,6 @@
 // Counters that keep a count for each replica, and whose merge gives up where a test asks it to.
 
+import random
 import replicas { Replica, Subject }
 
 pub data Counts { replica: Replica, made: [Int; 4] = [0; 4] }
@@ -12,6 +13,14 @@ pub fn counter(take gives_up: fn(Counts, Counts) -> Bool) -> Subject<Counts, Int
 // Whether each has at least `limit` edits that the other lacks.
 pub fn are_far_apart(a: Counts, b: Counts, limit: Int) -> Bool {
   total(joined(a, b)) - max(total(a), total(b)) >= limit
+}
+
+// Is true of about one pair of states in ten. The seed decides which.
+pub fn are_unlucky(a: Counts, b: Counts, seed: Int) -> Bool {
+  var situation = 0
+  for made in a.made.list() + b.made.list() { situation = situation * 16 + made }
+  var rng = random.stream(seed, situation)
+  rng.below(10) == 0
 }
 
 fn start(replica: Replica) -> Counts { Counts { replica } }
