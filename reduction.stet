@@ -98,13 +98,27 @@ fn Reduction.attempt_renaming(edit self, rename: fn(Replica) -> Replica) -> Bool
 
 // Plays the steps that are kept, and returns true if that gave a new best.
 fn Reduction.attempt(edit self, steps: [Step<Edit>], keeps: fn(Size) -> Bool) -> Bool {
-  found = @play(steps, keeps) else return false
-  if found.bulk() >= @best.bulk() { return false }
-  @best = found
-  true
+  // An older state may keep a flaw in view, or hide it, so both ways are tried.
+  for uses_older_states in [true, false] {
+    if uses_older_states and @behavior.payload is :updates { continue }
+    found = @play(steps, keeps, uses_older_states) else continue
+    if found.bulk() < @best.bulk() {
+      @best = found
+      return true
+    }
+  }
+
+  false
 }
 
-fn Reduction.play(self, steps: [Step<Edit>], keeps: fn(Size) -> Bool) -> Divergence<Edit, View>? {
+// A step that receives a lost message is lost too. But with `uses_older_states`, it gets the
+// sender's state from just before the lost one.
+fn Reduction.play(
+  self,
+  steps: [Step<Edit>],
+  keeps: fn(Size) -> Bool,
+  uses_older_states: Bool,
+) -> Divergence<Edit, View>? {
   claim if result is some(found) { found.timeline.delivery == @best.timeline.delivery }
 
   var lanes = List<Replica>()
@@ -117,8 +131,7 @@ fn Reduction.play(self, steps: [Step<Edit>], keeps: fn(Size) -> Bool) -> Diverge
   var run = Run.new(@behavior, @best.timeline.delivery, replicas)
   if divergence.of(run) is some(found) { return found }
 
-  // For each of the old steps, the new one whose message takes the place of its own. A lost update
-  // has none. A lost state has its replica's state from just before.
+  // For each of the old steps, the new one whose message takes the place of its own, if any.
   var stand_ins = List<Size?>(), latest = List<Size?>.filled(replicas, none)
   for at, step in steps {
     replica = step.event().replica
@@ -128,7 +141,7 @@ fn Reduction.play(self, steps: [Step<Edit>], keeps: fn(Size) -> Bool) -> Diverge
       latest[replica] = run.steps.size - 1
     }
 
-    has_stand_in = is_played or (@behavior.payload is :states and replica < replicas)
+    has_stand_in = is_played or (uses_older_states and replica < replicas)
     stand_ins.push(if has_stand_in { latest[replica] } else { none })
   }
 
