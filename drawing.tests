@@ -167,6 +167,43 @@ test "an odd edit or view is quoted wherever it's drawn" {
     """
 }
 
+fn either(_text: Text, a: Text, b: Text) -> List<Text> { [a, b] }
+
+// Returns the report in which A ends up showing `a`, and B showing `b`.
+fn report_of_texts(a: Text, b: Text) -> Text {
+  subject = replicas.applying(no_text, either(_, a, b), write_and_send, write, same_text)
+  crossed = History<Text> {
+    replicas: 2,
+    steps: [:makes(0, b), :makes(1, a), :receives(1, 0), :receives(0, 1)],
+  }
+
+  subject.replay(Delivery { order: :causal, repeats: :no_repeats }, crossed) catch problem {
+    return "{problem}"
+  }
+
+  "agreed"
+}
+
+test "views that differ in a character that can't be seen are drawn differently" {
+  expect report_of_texts("a\u{200e}", "a\u{200f}") == """
+    A and B have the same updates (A1, B1), but disagree.
+      A shows "a\\u200e"
+      B shows "a\\u200f"
+
+    step  A   B                         then shows
+       0  *   |  A makes A1: "a\\u200f"  "a\\u200f"
+       1  |   *  B makes B1: "a\\u200e"  "a\\u200e"
+       2  +-->o  B receives A1          "a\\u200f"
+       3  o<--+  A receives B1          "a\\u200e"
+
+    A1 ("a\\u200f") is concurrent with B1 ("a\\u200e").
+    """
+}
+
+test "an empty view isn't drawn like a pair of quotes" {
+  expect report_of_texts("", `""`).lines()[1..3] == [`  A shows ""`, `  B shows "\"\""`]
+}
+
 test "a merge says which state it takes" {
   steps: List<Step<Int>> = [:makes(0, 1), :receives(1, 0), :receives(0, 1)]
   expect report(samples.summed_totals(), 2, steps).lines()[5..8] == [
