@@ -204,6 +204,51 @@ test "an empty view isn't drawn like a pair of quotes" {
   expect report_of_texts("", `""`).lines()[1..3] == [`  A shows ""`, `  B shows "\"\""`]
 }
 
+// What a reader takes a drawn edit or view to be.
+fn read_back(drawn: Str) -> Text {
+  if drawn.starts_with(`"`) { json.decode<Text>(drawn) } else { drawn }
+}
+
+fn can_be_seen(c: Char) -> Bool {
+  not c.is_unsafe_to_print()
+    and not unicode.is_default_ignorable(c)
+    and (c == ' ' or unicode.category(c) is not :space_separator)
+}
+
+test "any character is drawn so that it can be seen, and read back" {
+  for code in 0..=0x10ffff {
+    c = Char.of(u32(code)) else continue
+    for text in ["{c}", "a{c}b"] {
+      drawn = one_line(text)
+      expect drawn.chars.all(can_be_seen) and read_back(drawn) == text
+    }
+  }
+}
+
+const odd_pieces: List<Text> = [
+  "a",
+  " ",
+  `"`,
+  `\`,
+  "u200e",
+  "\n",
+  "\u{7f}",
+  "\u{a0}",
+  "\u{200e}",
+  "\u{202e}",
+  "\u{e0001}",
+  "語",
+]
+
+test "any edit and view can be read back from every part of a report" (picks: List<u8>) {
+  text = picks.map(pick => odd_pieces[Int(pick) % odd_pieces.size]).join("")
+  lines = report_of_texts(text, "other").lines().map(line => Text(line))
+  drawn = try lines[1].strip_prefix("  A shows ")
+  expect read_back(drawn) == text and lines.all(line => line.chars.all(can_be_seen))
+  expect lines[6].contains("B makes B1: {drawn}  ") and lines[6].ends_with("  {drawn}")
+  expect lines[10] == "A1 (other) is concurrent with B1 ({drawn})."
+}
+
 test "a merge says which state it takes" {
   steps: List<Step<Int>> = [:makes(0, 1), :receives(1, 0), :receives(0, 1)]
   expect report(samples.summed_totals(), 2, steps).lines()[5..8] == [
