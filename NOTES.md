@@ -29,7 +29,8 @@
   result is reported. If a type has several flaws, that may show another than the first one found.
 - A comparison of replicas that have no updates yet can fail, but isn't counted in `comparisons`.
 - A replica that takes no step has no lane, unless it's one of the two that disagree.
-- An edit or a view is drawn in quotes if it's empty, has space at an end or has a control character.
+- An edit or a view is drawn as a JSON string if it's empty, begins with a quote, has space at an end
+  or has a character that can't be seen. Each such character is escaped, as in `"a\u200e"`.
 - A panic in the user's functions isn't caught or reduced.
 - NaN doesn't equal itself. So a view that holds one is a disagreement, and an edit that holds one
   is a panic in `check`, and isn't on offer in `replay`.

@@ -127,10 +127,27 @@ fn update_names(timeline: Timeline, updates: [Size]) -> Text {
   updates.map(update => update_name(timeline, update)).join(", ")
 }
 
-// Quotes text that would otherwise break a row, or differ from another view invisibly.
+// Quotes text that would otherwise break a row, or differ from another view invisibly. It's quoted
+// as JSON, with an escape for each character that can't be seen.
 fn one_line(text: Str) -> Text {
   is_plain = not text.is_empty()
-    and unicode.trim(text) == text
-    and not text.chars.any(c => c.is_unsafe_to_print())
-  if is_plain { text } else { json.quote(text) }
+    and not text.starts_with(`"`)
+    and text.trim() == text
+    and text.chars.all(is_visible)
+  if is_plain { return text }
+
+  var quoted = ""
+  for c in json.quote(text).chars {
+    if is_visible(c) {
+      quoted.push_char(c)
+    } else {
+      for unit in "{c}".to_utf16() { quoted.add("\\u{Int(unit).hex(4)}") }
+    }
+  }
+
+  quoted
+}
+
+fn is_visible(c: Char) -> Bool {
+  unicode.is_printable(c) and not unicode.is_default_ignorable(c)
 }
