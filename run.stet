@@ -97,10 +97,14 @@ internal fn Run.offered(self, replica: Replica) -> List<Edit> { @behavior.edits(
 
 // Takes a step, or fails and changes nothing. Every step of every history comes through here.
 internal fn Run.play(edit self, step: Step<Edit>) fails Refusal {
-  claim if succeeds and step is :makes(replica, change) { (old self).offered(replica).has(change) }
+  claim if succeeds and step is :makes(replica, change) {
+    @behavior.edits((old @states)[replica]).has(change)
+  }
+
   claim fails
     == ((old @timeline).refusal(step.event()) is not none
-      or (step is :makes(replica, change) and not (old self).offered(replica).has(change)))
+      or (step is :makes(replica, change)
+        and not @behavior.edits((old @states)[replica]).has(change)))
   claim if fails { identical(self, old self) }
 
   // The step is recorded, with what its replica then showed, and no other replica is touched.
