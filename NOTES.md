@@ -8,6 +8,18 @@
   its author had seen in the *original* history, would keep every unrelated earlier edit.
 - **Is a late copy of an old message out of order?** We say no: `order` is about first arrivals, and
   `repeats` alone says whether and when copies come.
+- **Should a new device send its first state?** Today a replica sends nothing before its first step.
+  So a merge that loses everything when it's given an empty state passes `check`, unless the type
+  offers an edit that changes nothing. Sending it would take a third kind of `Step`.
+- **Should a replica get its own update back,** as it does from a server that echoes? Today it never
+  does, so a type that counts the echo passes. It would take another field in `Delivery`.
+- **Should a panic in the user's functions be drawn like a disagreement?** Today it ends the check
+  with no history, even if a divergence had already been found.
+- **Should a replica be compared with its own past?** Today it isn't, so `replay` passes a history
+  in which a repeat changes what a replica shows, if no other replica comes to hold the same
+  updates.
+- **Do two views that both hold a NaN agree?** Today they don't, so a sound type that shows the mean
+  of no numbers is reported as diverging.
 
 ## Rules that must always hold
 1. Two replicas are only compared when they have received exactly the same updates.
@@ -22,15 +34,18 @@
 ## Other rules
 - Replicas are compared at the start, and after every step, so a disagreement counts even if a later
   update would hide it. A replica isn't compared with its own past.
+- A history may have one outage, for some or all of its edits. Its replicas are then on random
+  sides, and no message passes between the sides.
 - Smaller means fewer edits, then fewer replicas, and then fewer steps.
-- Reduction may hand a replica's steps to another, renumber replicas, and add the deliveries that let
-  them catch up. It never changes an edit's value.
+- Reduction may hand a replica's steps to another, renumber replicas, and add the deliveries that
+  let them catch up. It never changes an edit's value. Nor does it move a single edit to another
+  replica, so a long report may pass the work back and forth more often than the flaw needs.
 - After the first divergence, `histories` more are grown, none with more edits, and the smallest
   result is reported. If a type has several flaws, that may show another than the first one found.
 - A comparison of replicas that have no updates yet can fail, but isn't counted in `comparisons`.
 - A replica that takes no step has no lane, unless it's one of the two that disagree.
-- An edit or a view is drawn as a JSON string if it's empty, begins with a quote, has space at an end
-  or has a character that can't be seen. Each such character is escaped, as in `"a\u200e"`.
+- An edit or a view is drawn as a JSON string if it's empty, begins with a quote, has space at an
+  end or has a character that can't be seen. Each such character is escaped, as in `"a\u200e"`.
 - A panic in the user's functions isn't caught or reduced.
 - NaN doesn't equal itself. So a view that holds one is a disagreement, and an edit that holds one
   is a panic in `check`, and isn't on offer in `replay`.

@@ -97,6 +97,20 @@ test "a merge that's only wrong for a stale state diverges exactly when one may 
   expect outcome == may_be_stale
 }
 
+fn blank_start(_replica: Replica) -> Int { 0 }
+fn zero_or_one(_total: Int) -> List<Int> { [0, 1] }
+fn add(edit total: Int, amount: Int) { total += amount }
+fn itself(total: Int) -> Int { total }
+
+fn keep_larger_unless_empty(edit total: Int, other: Int) {
+  total = if other == 0 { 0 } else { max(total, other) }
+}
+
+test "an edit that changes nothing lets a replica send its first state" {
+  subject = replicas.merging(blank_start, zero_or_one, add, keep_larger_unless_empty, itself)
+  expect subject.check(any_delivery(), quick) fails :diverged(_)
+}
+
 // With so many replicas, the second edit comes before they all have the first. By the time that
 // they all have the same updates, they agree.
 test "two of several replicas that only disagree along the way are reported" {
