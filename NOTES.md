@@ -1,25 +1,9 @@
 # Notes
 
 ## Open questions
-- **What does an update "depend on" once a history has been reduced?** We take it to be whatever its
-  author held when it was made *in the reduced history*, and whatever its edit needs in order to be
-  on offer. So a reduced history is played again from the start, every update is made afresh, and an
-  edit that is no longer offered is removed too. The other reading, that an update keeps all that
-  its author had seen in the *original* history, would keep every unrelated earlier edit.
-- **Is a late copy of an old message out of order?** We say no: `order` is about first arrivals, and
-  `repeats` alone says whether and when copies come.
 - **Should a new device send its first state?** Today a replica sends nothing before its first step.
   So a merge that loses everything when it's given an empty state passes `check`, unless the type
   offers an edit that changes nothing. Sending it would take a third kind of `Step`.
-- **Should a replica get its own update back,** as it does from a server that echoes? Today it never
-  does, so a type that counts the echo passes. It would take another field in `Delivery`.
-- **Should a panic in the user's functions be drawn like a disagreement?** Today it ends the check
-  with no history, even if a divergence had already been found.
-- **Should a replica be compared with its own past?** Today it isn't, so `replay` passes a history
-  in which a repeat changes what a replica shows, if no other replica comes to hold the same
-  updates.
-- **Do two views that both hold a NaN agree?** Today they don't, so a sound type that shows the mean
-  of no numbers is reported as diverging.
 
 ## Rules that must always hold
 1. Two replicas are only compared when they have received exactly the same updates.
@@ -32,6 +16,11 @@
 7. The same type, conditions and options give the same report every time.
 
 ## Other rules
+- What an update depends on is judged within the reduced history, played afresh. That's whatever its
+  author held when it was made there, and whatever its edit needs in order to be on offer. An edit
+  that's no longer offered is removed too.
+- `order` is about first arrivals, and `repeats` alone governs a late copy.
+- A replica isn't sent its own messages.
 - Replicas are compared at the start, and after every step, so a disagreement counts even if a later
   update would hide it. A replica isn't compared with its own past.
 - A history may have one outage, for some or all of its edits. Its replicas are then on random
@@ -46,6 +35,6 @@
 - A replica that takes no step has no lane, unless it's one of the two that disagree.
 - An edit or a view is drawn as a JSON string if it's empty, begins with a quote, has space at an
   end or has a character that can't be seen. Each such character is escaped, as in `"a\u200e"`.
-- A panic in the user's functions isn't caught or reduced.
-- NaN doesn't equal itself. So a view that holds one is a disagreement, and an edit that holds one
-  is a panic in `check`, and isn't on offer in `replay`.
+- A panic in the user's functions ends the check, even if a divergence had already been found.
+- Views and edits are compared with `==`. So two views that hold a NaN disagree, and an edit that
+  holds one is a panic in `check`, and isn't on offer in `replay`.

@@ -130,6 +130,13 @@ test "a view that holds a NaN is a disagreement" {
   expect subject.check(strict, quick) fails :diverged(found) and found.left_view.is_nan()
 }
 
+fn over_itself_as_text(state: F64) -> Text { "{state / state}" }
+
+test "views that show a NaN as text agree" {
+  subject = replicas.merging(zero, offer(_, 0.0), keep, keep, over_itself_as_text)
+  expect subject.check(strict, quick) succeeds
+}
+
 test "an edit that holds a NaN is a panic, and isn't passed over" {
   subject = replicas.merging(zero, offer(_, 0.0 / 0.0), keep, keep, same)
   sim.allow_panics(1)
