@@ -53,7 +53,7 @@ fn pasts(events: [Event]) -> List<BitSet> {
       past.add_all(found[previous])
     }
 
-    if event.source is some(source) { past.add_all(found[source]) }
+    if event.source is some(:step(source)) { past.add_all(found[source]) }
     found.push(past)
   }
 

@@ -1,12 +1,13 @@
 import random
 import ./tests/model
+import ./timeline { Source }
 
 test "updates that are linked only by way of a third one aren't concurrent" {
   events = [
     Event { replica: 0, source: none },
-    Event { replica: 1, source: 0 },
+    Event { replica: 1, source: :step(0) },
     Event { replica: 1, source: none },
-    Event { replica: 2, source: 2 },
+    Event { replica: 2, source: :step(2) },
     Event { replica: 2, source: none },
     Event { replica: 0, source: none },
   ]
@@ -17,7 +18,7 @@ test "updates that are linked only by way of a third one aren't concurrent" {
 test "two steps are concurrent exactly when the model finds no chain between them" (seed: u32) {
   var rng = random.new(seed), events = List<Event>()
   for at in 0..12 {
-    source: Size? = if at > 0 and rng.chance(0.5) { rng.below(at) } else { none }
+    source: Source? = if at > 0 and rng.chance(0.5) { :step(rng.below(at)) } else { none }
     events.push(Event { replica: rng.below(4), source })
   }
 

@@ -4,7 +4,7 @@ import random { Rng }
 import ./divergence { Divergence }
 import ./history { Step }
 import ./run { Run, always_agreed }
-import ./timeline { Replica }
+import ./timeline { Replica, Source }
 
 // How the replicas behave in one history. These are drawn afresh for each, since some bugs need a
 // device that's long offline, and others need one that hears everything at once.
@@ -85,11 +85,10 @@ fn Growth.next_replica(edit self) -> Replica {
 }
 
 // Picks one of these messages, from those that an outage doesn't keep from the replica.
-fn Growth.pick_message(edit self, replica: Replica, sources: [Size]) -> Size? {
+fn Growth.pick_message(edit self, replica: Replica, sources: [Source]) -> Source? {
   if not @is_in_outage { return @rng.choice(sources) }
   sides = @habits.sides
-  events = @run.timeline.events
-  @rng.choice(sources.filter(source => sides[events[source].replica] == sides[replica]))
+  @rng.choice(sources.filter(source => sides[@run.timeline.sender(source)] == sides[replica]))
 }
 
 // Makes an edit, unless no replica has one to offer.
@@ -114,7 +113,7 @@ fn Growth.deliver_news(edit self, replica: Replica) -> Bool fails Divergence<Edi
   claim if fails found { found.timeline.delivery == @run.timeline.delivery }
 
   source = @pick_message(replica, @run.timeline.news(replica)) else return false
-  @play(:receives(replica, source))
+  @play(history.receiving(replica, source))
   @deliver_old_news()
   true
 }
@@ -126,7 +125,7 @@ fn Growth.deliver_old_news(edit self) fails Divergence<Edit, View> {
   for _ in 0..@rng.between(0, @habits.old_news) {
     replica = @next_replica()
     if @pick_message(replica, @run.timeline.old_news(replica)) is some(source) {
-      @play(:receives(replica, source))
+      @play(history.receiving(replica, source))
     }
   }
 }

@@ -53,7 +53,9 @@ test "histories use all the freedom that the conditions give" {
 }
 
 fn sources(events: [Event], replica: Replica) -> List<Size> {
-  events.filter(event => event.replica == replica).filter_map(event => event.source)
+  events.filter(event => event.replica == replica).filter_map(event => {
+    if event.source is some(:step(source)) { some(source) } else { none }
+  })
 }
 
 test "any waiting update may be the next to arrive, and any old one may come again" {
@@ -93,7 +95,7 @@ data Separation { events: List<Event>, is_first: Bool, is_last: Bool }
 
 fn separations(events: [Event], sides: [Int]) -> List<Separation> {
   stretches = events.split_where(event => {
-    event.source is some(source) and sides[events[source].replica] != sides[event.replica]
+    event.source is some(source) and sides[model.sender(events, source)] != sides[event.replica]
   })
 
   with_edits = stretches.filter(stretch => stretch.any(event => event.source is none))

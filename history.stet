@@ -1,6 +1,6 @@
 // A history as plain data, which a user can read from a report, or write out in a test.
 
-import ./timeline { Event, Replica }
+import ./timeline { Event, Replica, Source }
 
 // It takes two to disagree.
 pub type ReplicaCount = Size where it >= 2
@@ -18,11 +18,17 @@ pub data History<Edit> { replicas: ReplicaCount, steps: List<Step<Edit>> }
 internal fn Step.event(self) -> Event {
   claim if self is :makes(replica, _) { result.replica == replica and result.source is none }
   claim if self is :receives(replica, source) {
-    result.replica == replica and result.source == source
+    result.replica == replica and result.source == :step(source)
   }
 
   match self {
     :makes(replica, _) => Event { replica, source: none }
-    :receives(replica, source) => Event { replica, source }
+    :receives(replica, source) => Event { replica, source: :step(source) }
+  }
+}
+
+internal fn receiving<Edit>(replica: Replica, source: Source) -> Step<Edit> {
+  match source {
+    :step(at) => :receives(replica, at)
   }
 }

@@ -3,19 +3,19 @@
 import ./rules {
   comes_before, has_heard, has_just_received, has_received, has_update, is_message, leads_to,
 }
-import ./timeline { Event, Order, Payload }
+import ./timeline { Event, Order, Payload, Source }
 
 internal proof fn received_after(events: [Event], next: Event) {
   claim every replica: Int, message: Int {
     has_received(events + [next], replica, message)
       == (has_received(events, replica, message)
-        or (next.replica == replica and next.source is some(source) and source == message))
+        or (next.replica == replica and next.source is some(:step(source)) and source == message))
   }
 
-  claim every replica: Int, message: Int {
+  claim every replica: Int, message: Source {
     has_just_received(events + [next], replica, message)
       == if next.replica == replica {
-        next.source is some(source) and source == message
+        next.source == message
       } else {
         has_just_received(events, replica, message)
       }
@@ -23,21 +23,21 @@ internal proof fn received_after(events: [Event], next: Event) {
 }
 
 internal proof fn heard_after(events: [Event], next: Event) {
-  require if next.source is some(source) { source < events.size }
+  require if next.source is some(:step(source)) { source < events.size }
   claim every replica: Int, step: Int {
     has_heard(events + [next], replica, step)
       == (has_heard(events, replica, step)
         or (next.replica == replica
           and (step == events.size
-            or (next.source is some(source)
+            or (next.source is some(:step(source))
               and (step == source or leads_to(events, step, source))))))
   }
 }
 
 internal proof fn others_keep_their_updates(payload: Payload, events: [Event], next: Event) {
-  require if next.source is some(source) { source < events.size }
+  require if next.source is some(:step(source)) { source < events.size }
   require every event in events {
-    if event.source is some(source) { source < events.size }
+    if event.source is some(:step(source)) { source < events.size }
   }
 
   claim every replica: Int, update: Int {

@@ -148,7 +148,7 @@ fn Reduction.play(
   // A removal may have left the replicas with different updates, so let them catch up.
   for replica in lanes {
     while run.timeline.news(replica).first() is some(source) {
-      run.play(:receives(replica, source)) catch _ { panic("news is allowed to arrive") }
+      run.play(history.receiving(replica, source)) catch _ { panic("news is allowed to arrive") }
       if divergence.of(run) is some(found) { return found }
     }
   }

@@ -1,7 +1,7 @@
 // What the claims mean by receiving, order and permission. These look only at a list of events, and
 // are never compiled.
 
-import ./timeline { Delivery, Event, Order, Payload }
+import ./timeline { Delivery, Event, Order, Payload, Source }
 
 // Whether a chain of steps and messages leads from the step `step` to this replica.
 internal spec fn has_heard(events: [Event], replica: Int, step: Int) -> Bool {
@@ -13,7 +13,7 @@ internal spec fn has_heard(events: [Event], replica: Int, step: Int) -> Bool {
   if has_heard(events[..at], replica, step) { return true }
   if last.replica != replica { return false }
   step == at
-    or (last.source is some(source)
+    or (last.source is some(:step(source))
       and source < at
       and has_heard(events[..source + 1], events[source].replica, step))
 }
@@ -33,7 +33,7 @@ internal spec fn is_message(payload: Payload, events: [Event], step: Int) -> Boo
 
 internal spec fn has_received(events: [Event], replica: Int, message: Int) -> Bool {
   any event in events {
-    event.replica == replica and event.source is some(source) and source == message
+    event.replica == replica and event.source is some(:step(source)) and source == message
   }
 }
 
@@ -67,13 +67,13 @@ internal spec fn comes_before(
 }
 
 // Whether a replica's latest step was to receive this message.
-internal spec fn has_just_received(events: [Event], replica: Int, message: Int) -> Bool {
+internal spec fn has_just_received(events: [Event], replica: Int, message: Source) -> Bool {
   last = events.last() else return false
   if last.replica != replica {
     return has_just_received(events[..events.size - 1], replica, message)
   }
 
-  last.source is some(source) and source == message
+  last.source == message
 }
 
 // Whether the conditions let `next` follow these events.
@@ -83,14 +83,15 @@ internal spec fn allows(
   events: [Event],
   next: Event,
 ) -> Bool {
-  source = next.source else return true
+  message = next.source else return true
+  :step(source) = message
   if not is_message(payload, events, source) or events[source].replica == next.replica {
     return false
   }
 
   if has_received(events, next.replica, source) {
     return delivery.repeats is :any_time
-      or (delivery.repeats is :back_to_back and has_just_received(events, next.replica, source))
+      or (delivery.repeats is :back_to_back and has_just_received(events, next.replica, message))
   }
 
   match payload {

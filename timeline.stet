@@ -33,9 +33,14 @@ pub type Repeats =
 // would either hide a bug or report one that can't happen.
 pub data Delivery { order: Order, repeats: Repeats }
 
-// A step, without its edit. The replica receives the message that the step `source` sent, or makes
-// an edit if there's no source.
-pub data Event { replica: Replica, source: Size? }
+// Where a message comes from.
+pub type Source =
+  // The step at this position sent it.
+  | step(Size)
+
+// A step, without its edit. The replica receives the message from `source`, or makes an edit if
+// there's no source.
+pub data Event { replica: Replica, source: Source? }
 
 // Why a step can't come next.
 pub table Refusal | explanation: Str {
@@ -62,7 +67,7 @@ type Lane {
   // The messages that the declared order puts before one that this replica has received.
   overtaken: BitSet = BitSet.new(),
   // The source of this replica's latest step.
-  last_source: Size? = none,
+  last_source: Source? = none,
 }
 
 // A history that the conditions allow.
@@ -79,7 +84,7 @@ pub type Timeline {
   // Nothing is received that hasn't been sent, and only by a replica that exists.
   claim every at, event in @events {
     event.replica < @lanes.size
-      and if event.source is some(source) {
+      and if event.source is some(:step(source)) {
         source < at and rules.is_message(@payload, @events, source)
       }
   }
@@ -98,6 +103,12 @@ pub fn Timeline.new(payload: Payload, delivery: Delivery, replicas: Size) -> Tim
 }
 
 pub fn Timeline.replicas(self) -> Size { @lanes.size }
+
+pub fn Timeline.sender(self, source: Source) -> Replica {
+  match source {
+    :step(at) => @events[at].replica
+  }
+}
 
 // Returns the updates that a replica has made or received, oldest first.
 pub fn Timeline.updates(self, replica: Replica) -> List<Size> {
@@ -137,7 +148,7 @@ pub fn Timeline.refusal(self, event: Event) -> Refusal? {
     == (event.replica < @lanes.size and rules.allows(@payload, @delivery, @events, event))
 
   lane = @lanes.get(event.replica) else return :no_such_replica
-  source = try event.source
+  :step(source) = try event.source
   sender = @events.get(source) else return :not_sent
   if not sends(@payload, sender) { return :not_sent }
   if sender.replica == event.replica { return :own_message }
@@ -145,7 +156,7 @@ pub fn Timeline.refusal(self, event: Event) -> Refusal? {
   if lane.received.has(source) {
     may_repeat = match @delivery.repeats {
       :no_repeats => false
-      :back_to_back => lane.last_source == source
+      :back_to_back => lane.last_source == event.source
       :any_time => true
     }
 
@@ -164,17 +175,18 @@ pub fn Timeline.refusal(self, event: Event) -> Refusal? {
 
 // Returns the messages that may reach a replica next and would bring it an update, oldest first.
 // There's always one if the replica lacks any update.
-pub fn Timeline.news(self, replica: Replica) -> List<Size> { @arrivals(replica, is_news: true) }
+pub fn Timeline.news(self, replica: Replica) -> List<Source> { @arrivals(replica, is_news: true) }
 
 // Returns the messages that may reach a replica next and would bring it nothing, oldest first.
-pub fn Timeline.old_news(self, replica: Replica) -> List<Size> {
+pub fn Timeline.old_news(self, replica: Replica) -> List<Source> {
   @arrivals(replica, is_news: false)
 }
 
-fn Timeline.arrivals(self, replica: Replica, is_news: Bool) -> List<Size> {
-  var sources = List<Size>()
-  for source, message in @messages {
-    if not sends(@payload, @events[source]) { continue }
+fn Timeline.arrivals(self, replica: Replica, is_news: Bool) -> List<Source> {
+  var sources = List<Source>()
+  for at, message in @messages {
+    source = Source.step(at)
+    if not sends(@payload, @events[at]) { continue }
     if @lanes[replica].updates.has_all(message.carries) == is_news { continue }
     if @refusal(Event { replica, source }) is none { sources.push(source) }
   }
@@ -193,7 +205,7 @@ pub fn Timeline.record(edit self, event: Event) fails Refusal {
   at = @events.size
   edit lane = @lanes[event.replica]
   lane.last_source = event.source
-  if event.source is some(source) {
+  if event.source is some(:step(source)) {
     message = @messages[source]
     lane.received.add(source)
     lane.updates.add_all(message.carries)
@@ -216,7 +228,7 @@ pub fn Timeline.record(edit self, event: Event) fails Refusal {
   proof lemmas.order_is_settled(@payload, @delivery.order, @events, at)
 
   // A message follows the same ones now as when it was sent.
-  prove if event.source is some(source) {
+  prove if event.source is some(:step(source)) {
     every step: Int {
       before.messages[source].follows.has(step)
         == rules.comes_before(@payload, @delivery.order, before.events, step, source)
@@ -281,9 +293,8 @@ spec fn describes_lane(
     and (every step: Int {
       lane.received.has(step) == rules.has_received(events, replica, step)
     })
-    and (every step: Int {
-      (lane.last_source is some(source) and source == step)
-        == rules.has_just_received(events, replica, step)
+    and (every source: Source {
+      (lane.last_source == source) == rules.has_just_received(events, replica, source)
     })
     and (every step: Int {
       lane.earlier.has(step) == is_earlier(payload, order, events, replica, step)

@@ -2,7 +2,7 @@ import random
 import ./tests/model
 
 fn makes(replica: Replica) -> Event { Event { replica, source: none } }
-fn gets(replica: Replica, source: Size) -> Event { Event { replica, source } }
+fn gets(replica: Replica, source: Size) -> Event { Event { replica, source: :step(source) } }
 
 fn after(payload: Payload, order: Order, repeats: Repeats, events: [Event]) -> Timeline {
   var timeline = Timeline(payload, Delivery { order, repeats }, 3)
@@ -71,7 +71,8 @@ test "it allows exactly what the model allows" (payload: Payload, delivery: Deli
 
     for replica in 0..3 {
       sources = allowed.filter(event => event.replica == replica).filter_map(event => event.source)
-      expect (timeline.news(replica) + timeline.old_news(replica)).sorted() == sources
+      offered = timeline.news(replica) + timeline.old_news(replica)
+      expect offered.size == sources.size and Set.of(offered) == Set.of(sources)
       has_all =
         timeline.updates(replica).size == timeline.events.count(event => event.source is none)
       expect timeline.news(replica).is_empty() == has_all

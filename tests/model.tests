@@ -1,14 +1,14 @@
 // The delivery rules, written slowly and plainly from README.md. It keeps no state beside the list
 // of events, and calls nothing of the package's.
 
-import ../timeline { Delivery, Event, Payload }
+import ../timeline { Delivery, Event, Payload, Source }
 
 // Whether a chain of steps on one replica, and of messages between replicas, leads from a to b.
 pub fn leads_to(events: [Event], a: Size, b: Size) -> Bool {
   var reached: List<Size> = [a]
   for at in a + 1..=b {
     event = events[at]
-    if reached.any(step => events[step].replica == event.replica or event.source == step) {
+    if reached.any(step => events[step].replica == event.replica or event.source == :step(step)) {
       reached.push(at)
     }
   }
@@ -23,7 +23,7 @@ pub fn updates(payload: Payload, events: [Event], replica: Size) -> List<Size> {
     is_held = any at, event in events {
       event.replica == replica
         and (at == made
-          or event.source == made
+          or event.source == :step(made)
           or (payload is :states and leads_to(events, made, at)))
     }
 
@@ -33,11 +33,18 @@ pub fn updates(payload: Payload, events: [Event], replica: Size) -> List<Size> {
   held
 }
 
+pub fn sender(events: [Event], source: Source) -> Size {
+  match source {
+    :step(at) => events[at].replica
+  }
+}
+
 pub fn allows(payload: Payload, delivery: Delivery, events: [Event], next: Event) -> Bool {
-  source = next.source else return true
-  sender = events.get(source) else return false
-  if sender.replica == next.replica { return false }
-  if payload is :updates and sender.source is not none { return false }
+  message = next.source else return true
+  :step(source) = message
+  sending = events.get(source) else return false
+  if sending.replica == next.replica { return false }
+  if payload is :updates and sending.source is not none { return false }
 
   own = events.filter(event => event.replica == next.replica)
   if own.has(next) {
@@ -51,7 +58,7 @@ pub fn allows(payload: Payload, delivery: Delivery, events: [Event], next: Event
         updates(payload, events, next.replica).has(other)
       }
       :states => if precedes(delivery, events, source, other) {
-        not own.any(step => step.source == other)
+        not own.any(step => step.source == :step(other))
       }
     }
   }

@@ -10,7 +10,7 @@ import ./model
 pub fn events<Edit>(steps: [Step<Edit>]) -> List<Event> {
   steps.map(step => match step {
     :makes(replica, _) => Event { replica, source: none }
-    :receives(replica, source) => Event { replica, source }
+    :receives(replica, source) => Event { replica, source: :step(source) }
   })
 }
 
@@ -87,7 +87,7 @@ pub fn random_history(payload: Payload, delivery: Delivery, size: Size, seed: In
     }
 
     source = rng.below(steps.size)
-    if model.allows(payload, delivery, events(steps), Event { replica, source }) {
+    if model.allows(payload, delivery, events(steps), Event { replica, source: :step(source) }) {
       steps.push(:receives(replica, source))
     }
   }
