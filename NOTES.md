@@ -6,8 +6,10 @@
   offers an edit that changes nothing. Sending it would take a third kind of `Step`.
 
 ## Rules that must always hold
-1. Two replicas are only compared when they have received exactly the same updates.
-2. Nothing is delivered twice, or out of order, unless my conditions allow it.
+1. Two replicas are only compared when they have received exactly the same updates. Merging a first
+   state never changes which updates a replica has.
+2. Nothing is delivered twice, or out of order, unless my conditions allow it. That goes for a first
+   state too.
 3. A reduced history never has an update without those that it depends on, and never an edit that
    my type didn't offer at that point.
 4. The history that I'm shown really happens: if I play it, those replicas show those values.
@@ -32,7 +34,8 @@
 - After the first divergence, `histories` more are grown, none with more edits, and the smallest
   result is reported. If a type has several flaws, that may show another than the first one found.
 - A comparison of replicas that have no updates yet can fail, but isn't counted in `comparisons`.
-- A replica that takes no step has no lane, unless it's one of the two that disagree.
+- A replica that takes no step has no lane, unless it's one of the two that disagree, or its first
+  state is merged.
 - An edit or a view is drawn as a JSON string if it's empty, begins with a quote, has space at an
   end or has a character that can't be seen. Each such character is escaped, as in `"a\u200e"`.
 - A panic in the user's functions ends the check, even if a divergence had already been found.

@@ -74,10 +74,14 @@ pub fn Divergence.concurrent(self) -> List<(Size, Size)> {
   concurrency.pairs(@timeline.events, @updates())
 }
 
-// Returns the replicas that take part, in the order that they first act.
+// Returns the replicas that take part, in the order that they first act or are heard from.
 internal fn Divergence.lanes(self) -> List<Replica> {
   var lanes = List<Replica>()
-  for event in @timeline.events { _ = lanes.push_unique(event.replica) }
+  for event in @timeline.events {
+    _ = lanes.push_unique(event.replica)
+    if event.source is some(:first_state(sender)) { _ = lanes.push_unique(sender) }
+  }
+
   for replica in [@left, @right] { _ = lanes.push_unique(replica) }
   lanes
 }

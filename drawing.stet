@@ -3,7 +3,7 @@
 import json
 import unicode
 import ./divergence { Divergence }
-import ./timeline { Replica, Timeline }
+import ./timeline { Replica, Source, Timeline }
 
 internal fn draw<Edit: Shown, View: Shown>(found: Divergence<Edit, View>) -> Text {
   timeline = found.timeline
@@ -35,12 +35,14 @@ fn step_table<Edit: Shown, View: Shown>(found: Divergence<Edit, View>) -> Text {
   heading = lanes.map(replica => replica_name(replica).pad_end(lane_width - 1)).join(" ")
   var rows: List<List<Text>> = [["step", heading.trim_end(), "", "then shows"]]
   for at, step in found.history.steps {
-    (sender, action) = match step {
-      :makes(_, change) => (none, "makes {update_name(timeline, at)}: {one_line("{change}")}")
-      :receives(_, source) => (some(timeline.events[source].replica), arrival(timeline, at, source))
+    action = match step {
+      :makes(_, change) => "makes {update_name(timeline, at)}: {one_line("{change}")}"
+      :receives(_, source) => arrival(timeline, at, :step(source))
+      :receives_first_state(_, sender) => arrival(timeline, at, :first_state(sender))
     }
 
     replica = timeline.events[at].replica
+    sender = timeline.events[at].source.map(source => timeline.sender(source))
     rows.push([
       "{at}",
       lane_row(lanes, replica, sender),
@@ -72,15 +74,17 @@ fn lane_row(lanes: [Replica], replica: Replica, sender: Replica?) -> Text {
 }
 
 fn column(lanes: [Replica], replica: Replica) -> Int {
-  lane_width * (lanes.find(replica) else panic("every replica that takes a step has a lane"))
+  lane_width * (lanes.find(replica) else panic("every replica that takes part has a lane"))
 }
 
 // Says what the step `at` receives, and whether it has arrived before.
-fn arrival(timeline: Timeline, at: Size, source: Size) -> Text {
+fn arrival(timeline: Timeline, at: Size, source: Source) -> Text {
   event = timeline.events[at]
-  message = match timeline.payload {
-    :updates => "receives {update_name(timeline, source)}"
-    :states => "merges {replica_name(timeline.events[source].replica)}'s state from step {source}"
+  sender = replica_name(timeline.sender(source))
+  message = match source {
+    :step(sent) if timeline.payload is :updates => "receives {update_name(timeline, sent)}"
+    :step(sent) => "merges {sender}'s state from step {sent}"
+    :first_state(_) => "merges {sender}'s first state"
   }
 
   if timeline.events[..at].has(event) { "{message} again" } else { message }

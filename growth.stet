@@ -151,5 +151,5 @@ fn Growth.play(edit self, step: Step<Edit>) fails Divergence<Edit, View> {
   }
 
   if divergence.of(@run) is some(found) { fail found }
-  @comparisons += @run.peers().size
+  @comparisons += @run.comparisons()
 }

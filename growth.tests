@@ -7,6 +7,7 @@ import ./tests/samples
 import ./timeline { Delivery, Event, Order, Payload }
 
 fn nothing(_replica: Replica) -> Int { 0 }
+fn announce(state: Int) -> Int? { state }
 fn one_edit(_state: Int) -> List<Int> { [0] }
 fn perform(edit _state: Int, _change: Int) -> Int { 0 }
 fn receive(edit _state: Int, _message: Int) -> Int? { 0 }
@@ -20,7 +21,7 @@ fn grown(
   orders: Size = 2,
   edits: Size = 5,
 ) -> Run<Int, Int, Int, Int> {
-  behavior = Behavior { payload, start: nothing, edits: one_edit, perform, receive, view }
+  behavior = Behavior { payload, start: nothing, announce, edits: one_edit, perform, receive, view }
   var growth = Growth.new(Run.new(behavior, delivery, 3), random.new(seed))
   growth.explore(edits, orders)
   growth.run
@@ -183,7 +184,7 @@ test "growth stops at the first disagreement of any pair, in whichever order tha
 }
 
 test "growth counts every comparison" (payload: Payload, delivery: Delivery, seed: Int) {
-  behavior = Behavior { payload, start: nothing, edits: one_edit, perform, receive, view }
+  behavior = Behavior { payload, start: nothing, announce, edits: one_edit, perform, receive, view }
   var growth = growing(behavior, delivery, seed)
   growth.explore(3, 1)
   expect growth.comparisons

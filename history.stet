@@ -11,6 +11,8 @@ pub type Step<Edit> =
   // The replica receives what the step at this position sent: its update, or for a type that
   // merges, its replica's state just after it.
   | receives(Replica, Size)
+  // The first replica merges the state that the second one started with.
+  | receives_first_state(Replica, Replica)
 
 // The replicas are numbered from 0 to `replicas - 1`. Steps count from 0 too.
 pub data History<Edit> { replicas: ReplicaCount, steps: List<Step<Edit>> }
@@ -21,14 +23,20 @@ internal fn Step.event(self) -> Event {
     result.replica == replica and result.source == :step(source)
   }
 
+  claim if self is :receives_first_state(replica, sender) {
+    result.replica == replica and result.source == :first_state(sender)
+  }
+
   match self {
     :makes(replica, _) => Event { replica, source: none }
     :receives(replica, source) => Event { replica, source: :step(source) }
+    :receives_first_state(replica, sender) => Event { replica, source: :first_state(sender) }
   }
 }
 
 internal fn receiving<Edit>(replica: Replica, source: Source) -> Step<Edit> {
   match source {
     :step(at) => :receives(replica, at)
+    :first_state(sender) => :receives_first_state(replica, sender)
   }
 }

@@ -91,6 +91,8 @@ fn Reduction.attempt_renaming(edit self, rename: fn(Replica) -> Replica) -> Bool
   steps = @best.history.steps.map(step => match step {
     :makes(replica, change) => Step<Edit>.makes(rename(replica), change)
     :receives(replica, source) => Step<Edit>.receives(rename(replica), source)
+    :receives_first_state(replica, sender) =>
+      Step<Edit>.receives_first_state(rename(replica), rename(sender))
   })
 
   @attempt(steps, _ => true)
@@ -162,7 +164,7 @@ fn play_if_possible<State: Copy + Owned, Edit: Copy + Owned + Equal, Message: Co
   stand_ins: [Size?],
 ) -> Bool {
   moved: Step<Edit> = match step {
-    :makes(_, _) => step
+    :makes(_, _) | :receives_first_state(_, _) => step
     :receives(replica, source) => :receives(replica, stand_ins[source] else return false)
   }
 

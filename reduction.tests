@@ -172,7 +172,7 @@ fn without<Edit: Copy + Owned>(whole: History<Edit>, cut: Size) -> History<Edit>
   for at, step in whole.steps {
     if at == cut { continue }
     steps.push(match step {
-      :makes(_, _) => step
+      :makes(_, _) | :receives_first_state(_, _) => step
       :receives(replica, source) => :receives(replica, moved_to.get(source) else continue)
     })
 

@@ -65,6 +65,7 @@ pub fn merging<State: Copy + Owned, Edit: Copy + Owned + Equal + Shown, View: Co
     behavior: Behavior {
       payload: :states,
       start,
+      announce: send_state,
       edits,
       perform: perform_and_send(_, _, perform),
       receive: merge_and_send(_, _, merge),
@@ -88,6 +89,7 @@ pub fn applying<State: Copy + Owned, Edit: Copy + Owned + Equal + Shown, Update:
     behavior: Behavior {
       payload: :updates,
       start,
+      announce: send_nothing,
       edits,
       perform,
       receive: apply_and_send_nothing(_, _, apply),
@@ -131,12 +133,15 @@ pub fn Subject.replay(self, delivery: Delivery, recorded: History<Edit>) -> igno
   for position, step in recorded.steps {
     played.play(step) catch refusal { fail :impossible_step(position, refusal) }
     if divergence.of(played) is some(found) { fail :diverged(found) }
-    comparisons += played.peers().size
+    comparisons += played.comparisons()
   }
 
   if comparisons == 0 { fail :nothing_compared }
   Agreement { histories: 1, comparisons }
 }
+
+fn send_state<State: Copy + Owned>(state: State) -> State? { state }
+fn send_nothing<State, Update: Owned>(_state: State) -> Update? { none }
 
 fn perform_and_send<State: Copy + Owned, Edit>(
   edit state: State,

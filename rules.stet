@@ -18,6 +18,22 @@ internal spec fn has_heard(events: [Event], replica: Int, step: Int) -> Bool {
       and has_heard(events[..source + 1], events[source].replica, step))
 }
 
+// Whether a chain of steps and messages leads from the start of `sender` to this replica.
+internal spec fn has_heard_from(events: [Event], replica: Int, sender: Int) -> Bool {
+  claim if replica == sender { result }
+
+  last = events.last() else return replica == sender
+  at = events.size - 1
+  if has_heard_from(events[..at], replica, sender) { return true }
+  if last.replica != replica { return false }
+  message = last.source else return false
+  match message {
+    :step(source) =>
+      source < at and has_heard_from(events[..source + 1], events[source].replica, sender)
+    :first_state(other) => other == sender
+  }
+}
+
 // Whether a chain of steps and messages leads from step a to a later step b.
 internal spec fn leads_to(events: [Event], a: Int, b: Int) -> Bool {
   0 <= a < b < events.size and has_heard(events[..b + 1], events[b].replica, a)
@@ -34,6 +50,12 @@ internal spec fn is_message(payload: Payload, events: [Event], step: Int) -> Boo
 internal spec fn has_received(events: [Event], replica: Int, message: Int) -> Bool {
   any event in events {
     event.replica == replica and event.source is some(:step(source)) and source == message
+  }
+}
+
+internal spec fn has_received_first_state(events: [Event], replica: Int, sender: Int) -> Bool {
+  any event in events {
+    event.replica == replica and event.source is some(:first_state(other)) and other == sender
   }
 }
 
@@ -66,6 +88,26 @@ internal spec fn comes_before(
   }
 }
 
+// Whether an order puts the first state of `sender` before message b. Nothing comes before it.
+internal spec fn first_state_comes_before(
+  payload: Payload,
+  order: Order,
+  events: [Event],
+  sender: Int,
+  b: Int,
+) -> Bool {
+  payload is :states and 0 <= b < events.size and match order {
+    :causal => has_heard_from(events[..b + 1], events[b].replica, sender)
+    :per_sender => events[b].replica == sender
+    :any_order => false
+  }
+}
+
+// Whether every replica that an event names is one of the first `replicas`.
+internal spec fn names_only(replicas: Int, event: Event) -> Bool {
+  event.replica < replicas and if event.source is some(:first_state(sender)) { sender < replicas }
+}
+
 // Whether a replica's latest step was to receive this message.
 internal spec fn has_just_received(events: [Event], replica: Int, message: Source) -> Bool {
   last = events.last() else return false
@@ -84,24 +126,36 @@ internal spec fn allows(
   next: Event,
 ) -> Bool {
   message = next.source else return true
-  :step(source) = message
-  if not is_message(payload, events, source) or events[source].replica == next.replica {
-    return false
+  is_from_another = match message {
+    :step(source) => is_message(payload, events, source) and events[source].replica != next.replica
+    :first_state(sender) => payload is :states and sender != next.replica
   }
 
-  if has_received(events, next.replica, source) {
+  if not is_from_another { return false }
+
+  is_repeat = match message {
+    :step(source) => has_received(events, next.replica, source)
+    :first_state(sender) => has_received_first_state(events, next.replica, sender)
+  }
+
+  if is_repeat {
     return delivery.repeats is :any_time
       or (delivery.repeats is :back_to_back and has_just_received(events, next.replica, message))
   }
 
-  match payload {
-    :updates => every other in 0..events.size {
+  match message {
+    :step(source) if payload is :updates => every other in 0..events.size {
       if comes_before(payload, delivery.order, events, other, source) {
         has_update(payload, events, next.replica, other)
       }
     }
-    :states => every other in 0..events.size {
+    :step(source) => every other in 0..events.size {
       if comes_before(payload, delivery.order, events, source, other) {
+        not has_received(events, next.replica, other)
+      }
+    }
+    :first_state(sender) => every other in 0..events.size {
+      if first_state_comes_before(payload, delivery.order, events, sender, other) {
         not has_received(events, next.replica, other)
       }
     }

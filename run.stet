@@ -10,6 +10,8 @@ import ./timeline { Delivery, Payload, Refusal, Replica, Timeline }
 internal data Behavior<State, Edit, Message, View> {
   payload: Payload,
   start: fn(Replica) -> State,
+  // What a replica sends before any step, given its first state.
+  announce: fn(State) -> Message?,
   edits: fn(State) -> List<Edit>,
   // These two return what their step sends.
   perform: fn(edit State, Edit) -> Message,
@@ -136,6 +138,11 @@ internal fn Run.play(edit self, step: Step<Edit>) fails Refusal {
       message = @sent[source] else panic("the timeline only allows messages that were sent")
       @behavior.receive(edit state, message)
     }
+    :receives_first_state(_, sender) => {
+      message = @behavior.announce(@behavior.start(sender))
+        else panic("the timeline only allows messages that were sent")
+      @behavior.receive(edit state, message)
+    }
   }
 
   view = @behavior.view(state)
@@ -152,7 +159,12 @@ internal fn Run.play(edit self, step: Step<Edit>) fails Refusal {
 fn Run.latest(self) -> Replica { @timeline.events.last()?.replica else 0 }
 
 // Returns the replicas that the latest step's can be compared with.
-internal fn Run.peers(self) -> List<Replica> { @timeline.peers(@latest()) }
+fn Run.peers(self) -> List<Replica> { @timeline.peers(@latest()) }
+
+// Returns how many comparisons the latest step counts for. Agreeing on no updates counts for none.
+internal fn Run.comparisons(self) -> Size {
+  if @timeline.has_updates(@latest()) { @peers().size } else { 0 }
+}
 
 // Returns two replicas that have the same updates and show different things, the lower first. Call
 // it at the start and after each step, since it only looks at what the latest step changed.

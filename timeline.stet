@@ -2,6 +2,7 @@
 // knows the user's type.
 //
 // A step, the update that it makes and the message that it sends all go by the step's position.
+// A first state is sent before any step, so it goes by its replica.
 
 import bitset { BitSet }
 import ./lemmas
@@ -11,7 +12,8 @@ import ./rules
 pub type Replica = Size
 
 // What replicas send each other. With `updates`, each edit sends itself and nothing else. With
-// `states`, each step sends the replica's whole state, which carries every update that it holds.
+// `states`, each step sends the replica's whole state, which carries every update that it holds,
+// and each replica also sends the state that it starts with.
 pub type Payload = updates | states
 
 // The order in which messages first reach a replica.
@@ -37,6 +39,8 @@ pub data Delivery { order: Order, repeats: Repeats }
 pub type Source =
   // The step at this position sent it.
   | step(Size)
+  // It's the state that this replica started with: its earliest message, which holds no updates.
+  | first_state(Replica)
 
 // A step, without its edit. The replica receives the message from `source`, or makes an edit if
 // there's no source.
@@ -52,20 +56,43 @@ pub table Refusal | explanation: Str {
   out_of_order    | "the conditions don't allow that message to arrive in this order"
 }
 
+// A set of messages.
+type Sources { steps: BitSet = BitSet.new(), first_states: BitSet = BitSet.new() }
+
+fn Sources.has(self, source: Source) -> Bool {
+  match source {
+    :step(at) => @steps.has(at)
+    :first_state(sender) => @first_states.has(sender)
+  }
+}
+
+fn Sources.add(edit self, source: Source) {
+  match source {
+    :step(at) => @steps.add(at)
+    :first_state(sender) => @first_states.add(sender)
+  }
+}
+
+fn Sources.add_all(edit self, other: Sources) {
+  @steps.add_all(other.steps)
+  @first_states.add_all(other.first_states)
+}
+
+// What a step sent.
 type Message {
   // The updates that it brings.
   carries: BitSet,
   // The messages that the declared order puts before it.
-  follows: BitSet,
+  follows: Sources,
 }
 
 type Lane {
   updates: BitSet = BitSet.new(),
-  received: BitSet = BitSet.new(),
+  received: Sources = Sources {},
   // The messages that the declared order puts before the next one that this replica sends.
-  earlier: BitSet = BitSet.new(),
+  earlier: Sources = Sources {},
   // The messages that the declared order puts before one that this replica has received.
-  overtaken: BitSet = BitSet.new(),
+  overtaken: Sources = Sources {},
   // The source of this replica's latest step.
   last_source: Source? = none,
 }
@@ -81,9 +108,9 @@ pub type Timeline {
   // Every event was allowed when it happened.
   claim every at, event in @events { rules.allows(@payload, @delivery, @events[..at], event) }
 
-  // Nothing is received that hasn't been sent, and only by a replica that exists.
+  // Nothing is received that hasn't been sent, and only replicas that exist take part.
   claim every at, event in @events {
-    event.replica < @lanes.size
+    rules.names_only(@lanes.size, event)
       and if event.source is some(:step(source)) {
         source < at and rules.is_message(@payload, @events, source)
       }
@@ -99,7 +126,16 @@ pub type Timeline {
   }
 
 pub fn Timeline.new(payload: Payload, delivery: Delivery, replicas: Size) -> Timeline {
-  Timeline { payload, delivery, events: [], messages: [], lanes: List.filled(replicas, Lane {}) }
+  lanes = List.filled_by(replicas, replica => {
+    var lane = Lane {}
+    if payload is :states and delivery.order is not :any_order {
+      lane.earlier.add(:first_state(replica))
+    }
+
+    lane
+  })
+
+  Timeline { payload, delivery, events: [], messages: [], lanes }
 }
 
 pub fn Timeline.replicas(self) -> Size { @lanes.size }
@@ -107,6 +143,7 @@ pub fn Timeline.replicas(self) -> Size { @lanes.size }
 pub fn Timeline.sender(self, source: Source) -> Replica {
   match source {
     :step(at) => @events[at].replica
+    :first_state(replica) => replica
   }
 }
 
@@ -117,6 +154,10 @@ pub fn Timeline.updates(self, replica: Replica) -> List<Size> {
   }
 
   @lanes[replica].updates.list()
+}
+
+pub fn Timeline.has_updates(self, replica: Replica) -> Bool {
+  not @lanes[replica].updates.is_empty()
 }
 
 pub fn Timeline.have_same_updates(self, a: Replica, b: Replica) -> Bool {
@@ -145,18 +186,18 @@ pub fn Timeline.peers(self, replica: Replica) -> List<Replica> {
 // Returns why this event can't come next, or none if it can.
 pub fn Timeline.refusal(self, event: Event) -> Refusal? {
   claim (result is none)
-    == (event.replica < @lanes.size and rules.allows(@payload, @delivery, @events, event))
+    == (rules.names_only(@lanes.size, event) and rules.allows(@payload, @delivery, @events, event))
 
   lane = @lanes.get(event.replica) else return :no_such_replica
-  :step(source) = try event.source
-  sender = @events.get(source) else return :not_sent
-  if not sends(@payload, sender) { return :not_sent }
-  if sender.replica == event.replica { return :own_message }
+  source = try event.source
+  if source is :first_state(sender) and sender >= @lanes.size { return :no_such_replica }
+  if not @was_sent(source) { return :not_sent }
+  if @sender(source) == event.replica { return :own_message }
 
   if lane.received.has(source) {
     may_repeat = match @delivery.repeats {
       :no_repeats => false
-      :back_to_back => lane.last_source == event.source
+      :back_to_back => lane.last_source == source
       :any_time => true
     }
 
@@ -166,11 +207,18 @@ pub fn Timeline.refusal(self, event: Event) -> Refusal? {
   // An update has to wait for those before it. A state includes those before it, so it needn't
   // wait, but they can't arrive after it.
   is_in_order = match @payload {
-    :updates => lane.updates.has_all(@messages[source].follows)
+    :updates => source is :step(at) and lane.updates.has_all(@messages[at].follows.steps)
     :states => not lane.overtaken.has(source)
   }
 
   if is_in_order { none } else { :out_of_order }
+}
+
+fn Timeline.was_sent(self, source: Source) -> Bool {
+  match source {
+    :step(at) => at < @events.size and sends(@payload, @events[at])
+    :first_state(_) => @payload is :states
+  }
 }
 
 // Returns the messages that may reach a replica next and would bring it an update, oldest first.
@@ -205,14 +253,16 @@ pub fn Timeline.record(edit self, event: Event) fails Refusal {
   at = @events.size
   edit lane = @lanes[event.replica]
   lane.last_source = event.source
-  if event.source is some(:step(source)) {
-    message = @messages[source]
+  if event.source is some(source) {
     lane.received.add(source)
-    lane.updates.add_all(message.carries)
-    lane.overtaken.add_all(message.follows)
-    if @delivery.order is :causal {
-      lane.earlier.add_all(message.follows)
-      lane.earlier.add(source)
+    if @delivery.order is :causal { lane.earlier.add(source) }
+
+    // A first state carries no update, and follows no message.
+    if source is :step(sent) {
+      message = @messages[sent]
+      lane.updates.add_all(message.carries)
+      lane.overtaken.add_all(message.follows)
+      if @delivery.order is :causal { lane.earlier.add_all(message.follows) }
     }
   } else {
     lane.updates.add(at)
@@ -220,7 +270,7 @@ pub fn Timeline.record(edit self, event: Event) fails Refusal {
 
   carries = if @payload is :states { copy lane.updates } else { BitSet.of([at]) }
   @messages.push(Message { carries, follows: lane.earlier })
-  if sends(@payload, event) and @delivery.order is not :any_order { lane.earlier.add(at) }
+  if sends(@payload, event) and @delivery.order is not :any_order { lane.earlier.add(:step(at)) }
   @events.push(event)
 
   proof lemmas.received_after(before.events, event)
@@ -230,7 +280,7 @@ pub fn Timeline.record(edit self, event: Event) fails Refusal {
   // A message follows the same ones now as when it was sent.
   prove if event.source is some(:step(source)) {
     every step: Int {
-      before.messages[source].follows.has(step)
+      before.messages[source].follows.steps.has(step)
         == rules.comes_before(@payload, @delivery.order, before.events, step, source)
     }
   }
@@ -244,19 +294,20 @@ pub fn Timeline.record(edit self, event: Event) fails Refusal {
 
   prove every r in 0..@lanes.size {
     every step: Int {
-      @lanes[r].received.has(step) == rules.has_received(@events, r, step)
+      @lanes[r].received.steps.has(step) == rules.has_received(@events, r, step)
     }
   }
 
   prove every r in 0..@lanes.size {
     every step: Int {
-      @lanes[r].earlier.has(step) == is_earlier(@payload, @delivery.order, @events, r, step)
+      @lanes[r].earlier.steps.has(step) == is_earlier(@payload, @delivery.order, @events, r, step)
     }
   }
 
   prove every r in 0..@lanes.size {
     every step: Int {
-      @lanes[r].overtaken.has(step) == is_overtaken(@payload, @delivery.order, @events, r, step)
+      @lanes[r].overtaken.steps.has(step)
+        == is_overtaken(@payload, @delivery.order, @events, r, step)
     }
   }
 }
@@ -271,13 +322,18 @@ spec fn describes_message(
   events: [Event],
 ) -> Bool {
   at = events.size - 1
-  at >= 0 and every step: Int {
-    message.follows.has(step) == rules.comes_before(payload, order, events, step, at)
-      and message.carries.has(step) == match payload {
-        :updates => step == at
-        :states => rules.has_update(payload, events, events[at].replica, step)
-      }
-  }
+  at >= 0
+    and (every sender: Int {
+      message.follows.first_states.has(sender)
+        == rules.first_state_comes_before(payload, order, events, sender, at)
+    })
+    and every step: Int {
+      message.follows.steps.has(step) == rules.comes_before(payload, order, events, step, at)
+        and message.carries.has(step) == match payload {
+          :updates => step == at
+          :states => rules.has_update(payload, events, events[at].replica, step)
+        }
+    }
 }
 
 spec fn describes_lane(
@@ -291,16 +347,28 @@ spec fn describes_lane(
     lane.updates.has(step) == rules.has_update(payload, events, replica, step)
   })
     and (every step: Int {
-      lane.received.has(step) == rules.has_received(events, replica, step)
+      lane.received.steps.has(step) == rules.has_received(events, replica, step)
     })
     and (every source: Source {
       (lane.last_source == source) == rules.has_just_received(events, replica, source)
     })
     and (every step: Int {
-      lane.earlier.has(step) == is_earlier(payload, order, events, replica, step)
+      lane.earlier.steps.has(step) == is_earlier(payload, order, events, replica, step)
     })
     and (every step: Int {
-      lane.overtaken.has(step) == is_overtaken(payload, order, events, replica, step)
+      lane.overtaken.steps.has(step) == is_overtaken(payload, order, events, replica, step)
+    })
+    and (every sender: Int {
+      lane.received.first_states.has(sender)
+        == rules.has_received_first_state(events, replica, sender)
+    })
+    and (every sender: Int {
+      lane.earlier.first_states.has(sender)
+        == first_state_is_earlier(payload, order, events, replica, sender)
+    })
+    and (every sender: Int {
+      lane.overtaken.first_states.has(sender)
+        == first_state_is_overtaken(payload, order, events, replica, sender)
     })
 }
 
@@ -327,6 +395,33 @@ spec fn is_overtaken(
 ) -> Bool {
   any other in 0..events.size {
     rules.comes_before(payload, order, events, step, other)
+      and rules.has_received(events, replica, other)
+  }
+}
+
+spec fn first_state_is_earlier(
+  payload: Payload,
+  order: Order,
+  events: [Event],
+  replica: Int,
+  sender: Int,
+) -> Bool {
+  payload is :states and match order {
+    :causal => rules.has_heard_from(events, replica, sender)
+    :per_sender => sender == replica
+    :any_order => false
+  }
+}
+
+spec fn first_state_is_overtaken(
+  payload: Payload,
+  order: Order,
+  events: [Event],
+  replica: Int,
+  sender: Int,
+) -> Bool {
+  any other in 0..events.size {
+    rules.first_state_comes_before(payload, order, events, sender, other)
       and rules.has_received(events, replica, other)
   }
 }

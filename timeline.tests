@@ -4,6 +4,10 @@ import ./tests/model
 fn makes(replica: Replica) -> Event { Event { replica, source: none } }
 fn gets(replica: Replica, source: Size) -> Event { Event { replica, source: :step(source) } }
 
+fn gets_first_state(replica: Replica, sender: Replica) -> Event {
+  Event { replica, source: :first_state(sender) }
+}
+
 fn after(payload: Payload, order: Order, repeats: Repeats, events: [Event]) -> Timeline {
   var timeline = Timeline(payload, Delivery { order, repeats }, 3)
   for event in events { timeline.record(event) }
@@ -36,6 +40,12 @@ test "only causal order stops a state that has already come by way of a third re
   expect (timeline.refusal(gets(2, 0)) == :out_of_order) == (order is :causal)
 }
 
+test "only causal order stops a first state that has already come by way of a third replica" {
+  order = each(Order.all)
+  timeline = after(:states, order, :any_time, [gets_first_state(1, 0), gets(2, 0)])
+  expect (timeline.refusal(gets_first_state(2, 0)) == :out_of_order) == (order is :causal)
+}
+
 test "a message comes again only when the conditions allow it" {
   repeats = each(Repeats.all)
   var timeline = after(each(Payload.all), each(Order.all), repeats, [makes(0), gets(1, 0)])
@@ -62,7 +72,9 @@ test "it allows exactly what the model allows" (payload: Payload, delivery: Deli
     var allowed = List<Event>()
     for replica in 0..3 {
       expect timeline.updates(replica) == model.updates(payload, timeline.events, replica)
-      for event in [makes(replica)].list() + List.filled_by(12, source => gets(replica, source)) {
+      arrivals = List.filled_by(12, source => gets(replica, source))
+        + List.filled_by(3, sender => gets_first_state(replica, sender))
+      for event in [makes(replica)].list() + arrivals {
         is_allowed = model.allows(payload, delivery, timeline.events, event)
         expect (timeline.refusal(event) is none) == is_allowed
         if is_allowed { allowed.push(event) }
@@ -70,7 +82,10 @@ test "it allows exactly what the model allows" (payload: Payload, delivery: Deli
     }
 
     for replica in 0..3 {
-      sources = allowed.filter(event => event.replica == replica).filter_map(event => event.source)
+      sources = allowed
+        .filter(event => event.replica == replica)
+        .filter_map(event => event.source)
+        .filter(source => source is :step(_))
       offered = timeline.news(replica) + timeline.old_news(replica)
       expect offered.size == sources.size and Set.of(offered) == Set.of(sources)
       has_all =

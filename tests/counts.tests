@@ -10,6 +10,15 @@ pub fn counter(take gives_up: fn(Counts, Counts) -> Bool) -> Subject<Counts, Int
   replicas.merging(start, one, add, merge(_, _, gives_up), total)
 }
 
+pub fn sound() -> Subject<Counts, Int, Counts, Int> {
+  replicas.merging(start, one, add, take_larger, total)
+}
+
+// When it's given a state with no counts, it clears its own.
+pub fn cleared_by_empty() -> Subject<Counts, Int, Counts, Int> {
+  replicas.merging(start, one, add, take_larger_or_clear, total)
+}
+
 // Whether each has at least `limit` edits that the other lacks.
 pub fn are_far_apart(a: Counts, b: Counts, limit: Int) -> Bool {
   total(joined(a, b)) - max(total(a), total(b)) >= limit
@@ -36,4 +45,10 @@ fn joined(ours: Counts, theirs: Counts) -> Counts {
 
 fn merge(edit counts: Counts, other: Counts, gives_up: fn(Counts, Counts) -> Bool) {
   if not gives_up(counts, other) { counts = joined(counts, other) }
+}
+
+fn take_larger(edit counts: Counts, other: Counts) { counts = joined(counts, other) }
+
+fn take_larger_or_clear(edit counts: Counts, other: Counts) {
+  counts = if total(other) == 0 { start(counts.replica) } else { joined(counts, other) }
 }

@@ -36,15 +36,18 @@ pub fn updates(payload: Payload, events: [Event], replica: Size) -> List<Size> {
 pub fn sender(events: [Event], source: Source) -> Size {
   match source {
     :step(at) => events[at].replica
+    :first_state(replica) => replica
   }
 }
 
 pub fn allows(payload: Payload, delivery: Delivery, events: [Event], next: Event) -> Bool {
   message = next.source else return true
-  :step(source) = message
-  sending = events.get(source) else return false
-  if sending.replica == next.replica { return false }
-  if payload is :updates and sending.source is not none { return false }
+  is_sent = match message {
+    :step(at) => at < events.size and (payload is :states or events[at].source is none)
+    :first_state(_) => payload is :states
+  }
+
+  if not is_sent or sender(events, message) == next.replica { return false }
 
   own = events.filter(event => event.replica == next.replica)
   if own.has(next) {
@@ -54,20 +57,27 @@ pub fn allows(payload: Payload, delivery: Delivery, events: [Event], next: Event
 
   every other, event in events {
     match payload {
-      :updates => if event.source is none and precedes(delivery, events, other, source) {
+      :updates => if event.source is none
+          and message is :step(source)
+          and precedes(delivery, events, :step(other), source) {
         updates(payload, events, next.replica).has(other)
       }
-      :states => if precedes(delivery, events, source, other) {
+      :states => if precedes(delivery, events, message, other) {
         not own.any(step => step.source == :step(other))
       }
     }
   }
 }
 
-fn precedes(delivery: Delivery, events: [Event], a: Size, b: Size) -> Bool {
-  match delivery.order {
-    :causal => leads_to(events, a, b)
-    :per_sender => a < b and events[a].replica == events[b].replica
-    :any_order => false
+// Whether the order puts a message before the one that step b sent.
+fn precedes(delivery: Delivery, events: [Event], message: Source, b: Size) -> Bool {
+  match (delivery.order, message) {
+    (:causal, :step(a)) => leads_to(events, a, b)
+    (:causal, :first_state(replica)) => any at, event in events {
+      (event.replica == replica or event.source == message) and (at == b or leads_to(events, at, b))
+    }
+    (:per_sender, :step(a)) => a < b and events[a].replica == events[b].replica
+    (:per_sender, :first_state(replica)) => events[b].replica == replica
+    (:any_order, _) => false
   }
 }

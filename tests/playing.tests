@@ -11,6 +11,7 @@ pub fn events<Edit>(steps: [Step<Edit>]) -> List<Event> {
   steps.map(step => match step {
     :makes(replica, _) => Event { replica, source: none }
     :receives(replica, source) => Event { replica, source: :step(source) }
+    :receives_first_state(replica, sender) => Event { replica, source: :first_state(sender) }
   })
 }
 
@@ -20,6 +21,7 @@ pub fn views<State: Copy + Owned, Edit: Copy + Owned + Equal, Message: Copy + Ow
   recorded: History<Edit>,
 ) -> List<List<View>> {
   var states = List.filled_by(recorded.replicas, replica => behavior.start(replica))
+  first_sent = states.map(state => behavior.announce(state))
   var sent = List<Message?>()
   var shown: List<List<View>> = [states.map(state => behavior.view(state))]
   for step in recorded.steps {
@@ -30,6 +32,10 @@ pub fn views<State: Copy + Owned, Edit: Copy + Owned + Equal, Message: Copy + Ow
       }
       :receives(replica, source) => {
         message = copy (sent[source] else panic("nothing was sent"))
+        sent.push(behavior.receive(edit states[replica], message))
+      }
+      :receives_first_state(replica, sender) => {
+        message = first_sent[sender] else panic("nothing was sent")
         sent.push(behavior.receive(edit states[replica], message))
       }
     }
@@ -81,15 +87,18 @@ pub fn random_history(payload: Payload, delivery: Delivery, size: Size, seed: In
   replicas = rng.between(2, 4)
   while steps.size < size {
     replica = rng.below(replicas)
-    if steps.is_empty() or rng.chance(0.1) {
+    if rng.chance(if steps.is_empty() { 0.7 } else { 0.1 }) {
       steps.push(:makes(replica, rng.between(1, 2)))
       continue
     }
 
-    source = rng.below(steps.size)
-    if model.allows(payload, delivery, events(steps), Event { replica, source: :step(source) }) {
-      steps.push(:receives(replica, source))
+    step: Step<Int> = if steps.is_empty() or rng.chance(0.2) {
+      :receives_first_state(replica, rng.below(replicas))
+    } else {
+      :receives(replica, rng.below(steps.size))
     }
+
+    if model.allows(payload, delivery, events(steps), events([step])[0]) { steps.push(step) }
   }
 
   History { replicas, steps }

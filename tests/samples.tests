@@ -17,6 +17,9 @@ pub fn summed_totals() -> Subject<Int, Int, Int, Int> {
   replicas.merging(zero, one_or_two, add, add, itself)
 }
 
+// The same mistake, in a wallet that starts with a balance, and so can count that again too.
+pub fn wallet() -> Subject<Int, Int, Int, Int> { replicas.merging(ten, one, add, add, itself) }
+
 // A register in which the latest write to arrive wins.
 pub fn last_to_arrive() -> Subject<Int, Int, Int, Int> {
   replicas.applying(zero, one_or_two, set_and_send, set, itself)
@@ -28,7 +31,9 @@ pub fn uneven_start() -> Subject<Int, Int, Int, Int> {
 }
 
 fn zero(_replica: Replica) -> Int { 0 }
+fn ten(_replica: Replica) -> Int { 10 }
 fn own_number(replica: Replica) -> Int { replica }
+fn one(_value: Int) -> List<Int> { [1] }
 fn one_or_two(_value: Int) -> List<Int> { [1, 2] }
 fn itself(value: Int) -> Int { value }
 fn add(edit total: Int, amount: Int) { total += amount }
