@@ -29,7 +29,8 @@
   sides, and no message passes between the sides.
 - Smaller means fewer edits, then fewer replicas, and then fewer steps.
 - Reduction may hand a replica's steps to another, renumber replicas, and add the deliveries that
-  let them catch up. It never changes an edit's value. Nor does it move a single edit to another
+  let them catch up. A merge of a state that's no longer sent may take its sender's older state, or
+  its first one. Reduction never changes an edit's value. Nor does it move a single edit to another
   replica, so a long report may pass the work back and forth more often than the flaw needs.
 - After the first divergence, `histories` more are grown, none with more edits, and the smallest
   result is reported. If a type has several flaws, that may show another than the first one found.

@@ -34,6 +34,11 @@ internal fn Step.event(self) -> Event {
   }
 }
 
+internal fn Step.names(self, replica: Replica) -> Bool {
+  event = @event()
+  event.replica == replica or event.source == :first_state(replica)
+}
+
 internal fn receiving<Edit>(replica: Replica, source: Source) -> Step<Edit> {
   match source {
     :step(at) => :receives(replica, at)

@@ -6,15 +6,26 @@
 import ./divergence { Divergence }
 import ./history { Step }
 import ./run { Behavior, Run }
-import ./timeline { Replica }
+import ./timeline { Replica, Source }
 
 internal type Reduction<State: Copy + Owned, Edit: Copy + Owned + Equal, Message: Copy + Owned, View: Copy + Owned + Equal> {
   behavior: Behavior<State, Edit, Message, View>,
   // The smallest so far.
   pub readonly best: Divergence<Edit, View>,
+  // What each attempt tries in turn. An older state may keep a flaw in view, or hide it.
+  fallbacks: List<Fallback> = [],
 }
   // A smaller history is never found by loosening the conditions.
   claim every method { @best.timeline.delivery == old @best.timeline.delivery }
+
+// What a step receives when the message that it had received is no longer sent.
+type Fallback =
+  // The sender's state after its step before that one, if it has such a step.
+  | older_state
+  // Nothing, so the step is lost too.
+  | nothing
+  // As for `older_state`, but a sender with no such step sends its first state.
+  | older_or_first_state
 
 internal fn Reduction.new(
   behavior: Behavior<State, Edit, Message, View>,
@@ -25,6 +36,18 @@ internal fn Reduction.new(
 
 // Reduces `best` until no single removal makes it smaller.
 internal fn Reduction.run(edit self) {
+  match @behavior.payload {
+    :updates => @run_with([:nothing])
+    :states => {
+      // First states come last, since one that's brought in too soon can be hard to remove.
+      @run_with([:older_state, :nothing])
+      @run_with(Fallback.all)
+    }
+  }
+}
+
+fn Reduction.run_with(edit self, fallbacks: [Fallback]) {
+  @fallbacks = fallbacks
   loop {
     before = @best.bulk()
     _ = @attempt(@best.history.steps, _ => true)  // This sheds the replicas that never act.
@@ -61,11 +84,12 @@ fn Reduction.positions(self, edits: Bool) -> List<Size> {
   found
 }
 
-// Removes each replica with all of its steps, or else has another replica take them over.
+// Removes each replica with all of its steps and the merges of its first state, or else has another
+// replica take them over.
 fn Reduction.remove_replicas(edit self) {
   for replica in @best.lanes() {
     steps = copy @best.history.steps
-    if @attempt(steps, at => steps[at].event().replica != replica) { continue }
+    if @attempt(steps, at => not steps[at].names(replica)) { continue }
     for heir in @best.lanes() {
       if heir != replica
           and @attempt_renaming(other => if other == replica { heir } else { other }) {
@@ -100,10 +124,8 @@ fn Reduction.attempt_renaming(edit self, rename: fn(Replica) -> Replica) -> Bool
 
 // Plays the steps that are kept, and returns true if that gave a new best.
 fn Reduction.attempt(edit self, steps: [Step<Edit>], keeps: fn(Size) -> Bool) -> Bool {
-  // An older state may keep a flaw in view, or hide it, so both ways are tried.
-  for uses_older_states in [true, false] {
-    if uses_older_states and @behavior.payload is :updates { continue }
-    found = @play(steps, keeps, uses_older_states) else continue
+  for fallback in copy @fallbacks {
+    found = @play(steps, keeps, fallback) else continue
     if found.bulk() < @best.bulk() {
       @best = found
       return true
@@ -113,19 +135,25 @@ fn Reduction.attempt(edit self, steps: [Step<Edit>], keeps: fn(Size) -> Bool) ->
   false
 }
 
-// A step that receives a lost message is lost too. But with `uses_older_states`, it gets the
-// sender's state from just before the lost one.
+// Plays the steps that are kept, as far as they're still possible, until two replicas disagree.
 fn Reduction.play(
   self,
   steps: [Step<Edit>],
   keeps: fn(Size) -> Bool,
-  uses_older_states: Bool,
+  fallback: Fallback,
 ) -> Divergence<Edit, View>? {
   claim if result is some(found) { found.timeline.delivery == @best.timeline.delivery }
 
   var lanes = List<Replica>()
   for at, step in steps {
-    if keeps(at) { _ = lanes.push_unique(step.event().replica) }
+    if not keeps(at) { continue }
+    _ = lanes.push_unique(step.event().replica)
+
+    // It takes no step to send a first state.
+    if step is :receives_first_state(_, sender) { _ = lanes.push_unique(sender) }
+    if fallback is :older_or_first_state and step is :receives(_, source) {
+      _ = lanes.push_unique(steps[source].event().replica)
+    }
   }
 
   // With no steps, all that's left to find is a disagreement at the start.
@@ -133,17 +161,21 @@ fn Reduction.play(
   var run = Run.new(@behavior, @best.timeline.delivery, replicas)
   if divergence.of(run) is some(found) { return found }
 
-  // For each of the old steps, the new one whose message takes the place of its own, if any.
-  var stand_ins = List<Size?>(), latest = List<Size?>.filled(replicas, none)
+  // For each of the old steps, the message that takes the place of its own, if any.
+  var stand_ins = List<Source?>()
+  var latest = List.filled_by(replicas, replica => {
+    if fallback is :older_or_first_state { some(Source.first_state(replica)) } else { none }
+  })
+
   for at, step in steps {
     replica = step.event().replica
     is_played = keeps(at) and play_if_possible(edit run, step, stand_ins)
     if is_played {
       if divergence.of(run) is some(found) { return found }
-      latest[replica] = run.steps.size - 1
+      latest[replica] = :step(run.steps.size - 1)
     }
 
-    has_stand_in = is_played or (uses_older_states and replica < replicas)
+    has_stand_in = is_played or (fallback is not :nothing and replica < replicas)
     stand_ins.push(if has_stand_in { latest[replica] } else { none })
   }
 
@@ -161,11 +193,11 @@ fn Reduction.play(
 fn play_if_possible<State: Copy + Owned, Edit: Copy + Owned + Equal, Message: Copy + Owned, View: Copy + Owned + Equal>(
   edit run: Run<State, Edit, Message, View>,
   step: Step<Edit>,
-  stand_ins: [Size?],
+  stand_ins: [Source?],
 ) -> Bool {
   moved: Step<Edit> = match step {
     :makes(_, _) | :receives_first_state(_, _) => step
-    :receives(replica, source) => :receives(replica, stand_ins[source] else return false)
+    :receives(replica, source) => history.receiving(replica, stand_ins[source] else return false)
   }
 
   run.play(moved) catch _ { return false }

@@ -6,6 +6,7 @@ import ./tests/lists
 import ./tests/registers
 import ./tests/samples
 import ./tests/sets
+import ./tests/tallies
 import ./timeline { Delivery }
 
 const strict = Delivery { order: :causal, repeats: :no_repeats }
@@ -97,6 +98,49 @@ test "a merge of a removed step goes too, if the state from before it would hide
     == [add, add, add, :receives(1, 2)]
 }
 
+test "an edit that only gets a state sent gives way to the first state" {
+  large = History<Int> {
+    replicas: 2,
+    steps: [:makes(0, 1), :makes(1, 0), :receives(0, 1), :receives(1, 0)],
+  }
+
+  expect reduced(counts.cleared_by_empty_with_idle_edit(), strict, large).steps
+    == [:makes(0, 1), :receives_first_state(0, 1), :receives(1, 0)]
+}
+
+test "a merge that only gets an empty state sent goes too" {
+  large = History<Int> {
+    replicas: 2,
+    steps: [:receives_first_state(1, 0), :makes(0, 1), :receives(0, 0), :receives(1, 1)],
+  }
+
+  expect reduced(counts.cleared_by_empty(), strict, large).steps
+    == [:makes(0, 1), :receives_first_state(0, 1), :receives(1, 0)]
+}
+
+test "the merges of first states go, with their senders, if the divergence doesn't need them" {
+  large = History<Int> {
+    replicas: 4,
+    steps: [
+      :receives_first_state(0, 3),
+      :makes(0, 1),
+      :receives_first_state(1, 0),
+      :receives(1, 1),
+      :receives_first_state(1, 2),
+      :receives(0, 4),
+    ],
+  }
+
+  expect reduced(samples.summed_totals(), strict, large)
+    == History { replicas: 2, steps: [:makes(0, 1), :receives(1, 0), :receives(0, 1)] }
+}
+
+test "a replica that only sends its first state is renamed like any other" {
+  large = History<Int> { replicas: 5, steps: [:receives_first_state(2, 4)] }
+  expect reduced(samples.wallet(), strict, large)
+    == History { replicas: 2, steps: [:receives_first_state(0, 1)] }
+}
+
 test "a replica that a removal leaves idle goes too" {
   large = History<Int> {
     replicas: 4,
@@ -111,10 +155,14 @@ test "a replica that a removal leaves idle goes too" {
   }
 
   unordered = Delivery { ..strict, order: :any_order }
-  expect reduced(registers.trusts_the_sender(), unordered, large) == History {
-    replicas: 2,
-    steps: [:makes(0, 2), :makes(0, 3), :receives(1, 1), :receives(1, 0)],
-  }
+  expect reduced(registers.trusts_the_sender(), unordered, large)
+    == History { replicas: 2, steps: [:makes(0, 3), :receives(1, 0), :receives_first_state(1, 0)] }
+}
+
+test "idle replicas go even if no step can be removed or renamed" {
+  subject = tallies.tally(tallies.own_amount, tallies.wrong_on_replica(_, 1))
+  large = History<Int> { replicas: 4, steps: [:makes(0, 1), :receives(1, 0)] }
+  expect reduced(subject, strict, large) == History { ..large, replicas: 2 }
 }
 
 test "replicas that start apart shed the others" {

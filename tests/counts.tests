@@ -19,6 +19,11 @@ pub fn cleared_by_empty() -> Subject<Counts, Int, Counts, Int> {
   replicas.merging(start, one, add, take_larger_or_clear, total)
 }
 
+// The same, but it also offers an edit that changes nothing.
+pub fn cleared_by_empty_with_idle_edit() -> Subject<Counts, Int, Counts, Int> {
+  replicas.merging(start, zero_or_one, add, take_larger_or_clear, total)
+}
+
 // Whether each has at least `limit` edits that the other lacks.
 pub fn are_far_apart(a: Counts, b: Counts, limit: Int) -> Bool {
   total(joined(a, b)) - max(total(a), total(b)) >= limit
@@ -34,6 +39,7 @@ pub fn are_unlucky(a: Counts, b: Counts, seed: Int) -> Bool {
 
 fn start(replica: Replica) -> Counts { Counts { replica } }
 fn one(_counts: Counts) -> List<Int> { [1] }
+fn zero_or_one(_counts: Counts) -> List<Int> { [0, 1] }
 fn add(edit counts: Counts, amount: Int) { counts.made[counts.replica] += amount }
 pub fn total(counts: Counts) -> Int { counts.made.sum() }
 
