@@ -6,6 +6,38 @@ import ./samples
 
 const strict = Delivery { order: :causal, repeats: :no_repeats }
 
+fn any_delivery() -> Delivery {
+  Delivery { order: each(Order.all), repeats: each(Repeats.all) }
+}
+
+// Returns how many edits, replicas and steps a history has.
+fn size(found: History<Int>) -> (Int, Int, Int) {
+  (found.steps.count(step => step is :makes(_, _)), found.replicas, found.steps.size)
+}
+
+test "a merge that loses everything to a new device is found under all conditions" {
+  expect counts.cleared_by_empty().check(any_delivery()) fails :diverged(found)
+    and size(found.history) == (1, 2, 3)
+    and [found.left_view, found.right_view].sorted() == [0, 1]
+}
+
+test "the same merge without its flaw agrees under all conditions" {
+  expect counts.sound().check(any_delivery()) succeeds
+}
+
+test "a merge that counts a starting balance again is found with no edits" {
+  expect samples.wallet().check(strict) fails :diverged(found) and "{found}" == """
+    A and B have no updates yet, but disagree.
+      A shows 20
+      B shows 10
+
+    step  A   B                            then shows
+       0  o<--+  A merges B's first state  20
+
+    No concurrent updates are involved.
+    """
+}
+
 test "a replica that only sends its first state has a lane, and an arrow from it" {
   steps = History<Int> {
     replicas: 3,
