@@ -3,7 +3,7 @@
 import random
 import replicas { Replica, Subject }
 
-pub data Counts { replica: Replica, made: [Int; 4] = [0; 4] }
+pub data Counts { replica: Replica, made: [Int; 4] = [0; 4], is_marked: Bool = false }
 
 // Its replicas agree, unless `gives_up` is true of a state and the one that it's asked to merge.
 pub fn counter(take gives_up: fn(Counts, Counts) -> Bool) -> Subject<Counts, Int, Counts, Int> {
@@ -22,6 +22,12 @@ pub fn cleared_by_empty() -> Subject<Counts, Int, Counts, Int> {
 // The same, but it also offers an edit that changes nothing.
 pub fn cleared_by_empty_with_idle_edit() -> Subject<Counts, Int, Counts, Int> {
   replicas.merging(start, zero_or_one, add, take_larger_or_clear, total)
+}
+
+// Its replicas agree, unless a state with the total `ours` merges one with the total `theirs`. That
+// leaves a mark that no merge passes on.
+pub fn wrong_for_totals(ours: Int, theirs: Int) -> Subject<Counts, Int, Counts, (Int, Bool)> {
+  replicas.merging(start, one, add, take_larger_and_mark(_, _, ours, theirs), total_and_mark)
 }
 
 // Whether each has at least `limit` edits that the other lacks.
@@ -58,3 +64,10 @@ fn take_larger(edit counts: Counts, other: Counts) { counts = joined(counts, oth
 fn take_larger_or_clear(edit counts: Counts, other: Counts) {
   counts = if total(other) == 0 { start(counts.replica) } else { joined(counts, other) }
 }
+
+fn take_larger_and_mark(edit counts: Counts, other: Counts, ours: Int, theirs: Int) {
+  if total(counts) == ours and total(other) == theirs { counts.is_marked = true }
+  take_larger(edit counts, other)
+}
+
+fn total_and_mark(counts: Counts) -> (Int, Bool) { (total(counts), counts.is_marked) }
