@@ -1,10 +1,5 @@
 # Notes
 
-## Open questions
-- **Should a new device send its first state?** Today a replica sends nothing before its first step.
-  So a merge that loses everything when it's given an empty state passes `check`, unless the type
-  offers an edit that changes nothing. Sending it would take a third kind of `Step`.
-
 ## Rules that must always hold
 1. Two replicas are only compared when they have received exactly the same updates. Merging a first
    state never changes which updates a replica has.

@@ -13,7 +13,7 @@ data Habits {
   stay: F64,
   // The most deliveries that bring news between two edits.
   news: Size,
-  // The most deliveries that bring nothing, around each of those.
+  // The most deliveries that bring nothing, such as repeats and first states, around each of those.
   old_news: Size,
   // The side that each replica is on during an outage, when no message passes between the sides.
   sides: List<Size>,
@@ -67,6 +67,10 @@ internal fn Growth.explore(edit self, edits: Size, orders: Size) fails Divergenc
   }
 
   @is_in_outage = false
+
+  // Even a history with no edits has first states to deliver.
+  if edits == 0 { @deliver_old_news() }
+
   branch = copy @run
   for _ in 0..orders {
     @run = branch

@@ -37,19 +37,60 @@ test "a history is allowed by the model, and ends with every update everywhere" 
   expect every replica in 0..3 { model.updates(payload, events, replica).size == 5 }
 }
 
-test "histories use all the freedom that the conditions give" {
-  payload = each(Payload.all)
+// Returns some conditions, and those that are just stricter in one way.
+fn each_loosening() -> (Delivery, Delivery) {
   strict = Delivery { order: :causal, repeats: :no_repeats }
-  (given, stricter) = each(
+  each(
     (Delivery { ..strict, order: :per_sender }, strict),
     (Delivery { ..strict, order: :any_order }, Delivery { ..strict, order: :per_sender }),
     (Delivery { ..strict, repeats: :back_to_back }, strict),
     (Delivery { ..strict, repeats: :any_time }, Delivery { ..strict, repeats: :back_to_back }),
   )
+}
 
+test "histories use all the freedom that the conditions give" {
+  payload = each(Payload.all)
+  (given, stricter) = each_loosening()
   expect any seed in 0..20 {
     events = grown(payload, given, seed).timeline.events
-    any at, event in events { not model.allows(payload, stricter, events[..at], event) }
+    any at, event in events {
+      not is_first_state(event) and not model.allows(payload, stricter, events[..at], event)
+    }
+  }
+}
+
+fn is_first_state(event: Event) -> Bool { event.source is some(:first_state(_)) }
+
+test "first states use all the freedom that the conditions give" {
+  (given, stricter) = each_loosening()
+  expect any seed in 0..50 {
+    events = grown(:states, given, seed).timeline.events
+    any at, event in events {
+      is_first_state(event) and not model.allows(:states, stricter, events[..at], event)
+    }
+  }
+}
+
+test "each first state reaches each other replica, when it has any number of updates" {
+  delivery = Delivery { order: each(Order.all), repeats: :no_repeats }
+  var meetings = Set<(Event, Size)>()
+  for seed in 0..2000 {
+    events = grown(:states, delivery, seed, edits: 3).timeline.events
+    for at, event in events {
+      if is_first_state(event) {
+        meetings.add((event, model.updates(:states, events[..at], event.replica).size))
+      }
+    }
+  }
+
+  // There are six pairs of replicas, and the receiver has from none to all three of the updates.
+  expect meetings.size == 6 * 4
+}
+
+test "first states are delivered even in histories with no edits" {
+  strict = Delivery { order: :causal, repeats: :no_repeats }
+  expect any seed in 0..10 {
+    grown(:states, strict, seed, edits: 0).timeline.events.any(is_first_state)
   }
 }
 
@@ -141,7 +182,7 @@ test "each order delivers the same edits, and the orders differ" {
     endings = List.filled_by(4, more => grown(payload, delivery, seed, orders: more + 1).steps)
     for steps in endings {
       expect steps[..branch.size] == branch
-      expect steps[branch.size..].all(step => step is :receives(_, _))
+      expect steps[branch.size..].all(step => step is not :makes(_, _))
     }
 
     if endings.any(steps => steps != endings[0]) { varied += 1 }

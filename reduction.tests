@@ -255,6 +255,9 @@ test "no further removal keeps a reduced history diverging" (delivery: Delivery,
   expect_a_full_reduction(samples.counter(), delivery, seed)
   expect_a_full_reduction(samples.last_to_arrive(), delivery, seed)
   expect_a_full_reduction(samples.summed_totals(), delivery, seed)
+  expect_a_full_reduction(samples.wallet(), delivery, seed)
+  expect_a_full_reduction(counts.cleared_by_empty_with_idle_edit(), delivery, seed)
+  expect_a_full_reduction(counts.wrong_for_totals(seed.floor_mod(4), 0), delivery, seed)
   expect_a_full_reduction(sets.observed_remove(), delivery, seed)
   expect_a_full_reduction(sets.untagged(), delivery, seed)
   expect_a_full_reduction(lists.growable_array(:by_time_alone), delivery, seed)

@@ -232,6 +232,13 @@ pub fn Timeline.old_news(self, replica: Replica) -> List<Source> {
 
 fn Timeline.arrivals(self, replica: Replica, is_news: Bool) -> List<Source> {
   var sources = List<Source>()
+  if @payload is :states and not is_news {
+    for sender in 0..@lanes.size {
+      source = Source.first_state(sender)
+      if @refusal(Event { replica, source }) is none { sources.push(source) }
+    }
+  }
+
   for at, message in @messages {
     source = Source.step(at)
     if not sends(@payload, @events[at]) { continue }

@@ -82,10 +82,7 @@ test "it allows exactly what the model allows" (payload: Payload, delivery: Deli
     }
 
     for replica in 0..3 {
-      sources = allowed
-        .filter(event => event.replica == replica)
-        .filter_map(event => event.source)
-        .filter(source => source is :step(_))
+      sources = allowed.filter(event => event.replica == replica).filter_map(event => event.source)
       offered = timeline.news(replica) + timeline.old_news(replica)
       expect offered.size == sources.size and Set.of(offered) == Set.of(sources)
       has_all =

@@ -106,9 +106,10 @@ fn keep_larger_unless_empty(edit total: Int, other: Int) {
   total = if other == 0 { 0 } else { max(total, other) }
 }
 
-test "an edit that changes nothing lets a replica send its first state" {
+test "a report needs no edit that changes nothing just to get a state sent" {
   subject = replicas.merging(blank_start, zero_or_one, add, keep_larger_unless_empty, itself)
-  expect subject.check(any_delivery(), quick) fails :diverged(_)
+  expect subject.check(any_delivery(), quick) fails :diverged(found)
+    and found.history.steps.filter(step => step is :makes(_, _)) == [:makes(0, 1)]
 }
 
 // With so many replicas, the second edit comes before they all have the first. By the time that

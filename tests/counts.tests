@@ -1,4 +1,5 @@
-// Counters that keep a count for each replica, and whose merge gives up where a test asks it to.
+// Counters that keep a count for each replica, and whose merge goes wrong where a test asks it to.
+// They have room for four replicas.
 
 import random
 import replicas { Replica, Subject }
@@ -12,6 +13,10 @@ pub fn counter(take gives_up: fn(Counts, Counts) -> Bool) -> Subject<Counts, Int
 
 pub fn sound() -> Subject<Counts, Int, Counts, Int> {
   replicas.merging(start, one, add, take_larger, total)
+}
+
+pub fn sound_with_no_edits() -> Subject<Counts, Int, Counts, Int> {
+  replicas.merging(start, no_edits, add, take_larger, total)
 }
 
 // When it's given a state with no counts, it clears its own.
@@ -45,6 +50,7 @@ pub fn are_unlucky(a: Counts, b: Counts, seed: Int) -> Bool {
 
 fn start(replica: Replica) -> Counts { Counts { replica } }
 fn one(_counts: Counts) -> List<Int> { [1] }
+fn no_edits(_counts: Counts) -> List<Int> { [] }
 fn zero_or_one(_counts: Counts) -> List<Int> { [0, 1] }
 fn add(edit counts: Counts, amount: Int) { counts.made[counts.replica] += amount }
 pub fn total(counts: Counts) -> Int { counts.made.sum() }

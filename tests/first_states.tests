@@ -25,6 +25,10 @@ test "the same merge without its flaw agrees under all conditions" {
   expect counts.sound().check(any_delivery()) succeeds
 }
 
+test "first states alone don't make a type that offers no edits pass" {
+  expect counts.sound_with_no_edits().check(any_delivery()) fails :nothing_compared
+}
+
 test "a merge that counts a starting balance again is found with no edits" {
   expect samples.wallet().check(strict) fails :diverged(found) and "{found}" == """
     A and B have no updates yet, but disagree.

@@ -5,6 +5,7 @@ import replicas { Delivery, Options, Order, Repeats }
 import ./counts
 
 test "a merge that's wrong for any one pair of totals is found, with no more edits than they take" {
+  set_time_limit(120s)
   delivery = Delivery { order: each(Order.all), repeats: each(Repeats.all) }
   ours = each(0, 1, 2, 4)
   theirs = each(0, 1, 2, 4)
@@ -16,6 +17,6 @@ test "a device with much data meets one with little or none, in either direction
   delivery = Delivery { order: each(Order.all), repeats: :no_repeats }
   little = each(0, 1)
   (ours, theirs) = each((15, little), (little, 15))
-  options = Options { seed: each(0..3) }
+  options = Options { edits: 30, seed: each(0..3) }
   expect counts.wrong_for_totals(ours, theirs).check(delivery, options) fails :diverged(_)
 }

@@ -2,6 +2,7 @@
 // package's own bookkeeping.
 
 import ../replicas { Delivery, Options, Subject }
+import ./counts
 import ./lists
 import ./model
 import ./playing
@@ -13,8 +14,9 @@ fn expect_a_true_report<State: Copy + Owned, Edit: Copy + Owned + Equal + Shown,
   subject: Subject<State, Edit, Message, View>,
   delivery: Delivery,
   seed: Int,
+  replicas: Int = 5,
 ) {
-  options = Options { histories: 20, edits: 14, replicas: 5, seed }
+  options = Options { histories: 20, edits: 14, replicas, seed }
   subject.check(delivery, options) catch :diverged(found) {
     payload = subject.behavior.payload
     events = playing.events(found.history.steps)
@@ -42,6 +44,11 @@ fn expect_a_true_report<State: Copy + Owned, Edit: Copy + Owned + Equal + Shown,
 test "a report on counters is true" (delivery: Delivery, seed: Int) {
   expect_a_true_report(samples.counter(), delivery, seed)
   expect_a_true_report(samples.summed_totals(), delivery, seed)
+}
+
+test "a report on a flaw that a first state shows is true" (delivery: Delivery, seed: Int) {
+  expect_a_true_report(counts.cleared_by_empty(), delivery, seed, replicas: 4)
+  expect_a_true_report(samples.wallet(), delivery, seed)
 }
 
 test "a report on sets is true" (delivery: Delivery, seed: Int) {
