@@ -1,7 +1,8 @@
 // What one more event does to each of the terms in rules.stet.
 
 import ./rules {
-  comes_before, has_heard, has_just_received, has_received, has_update, is_message, leads_to,
+  comes_before, first_state_comes_before, has_heard, has_heard_from, has_just_received,
+  has_received, has_received_first_state, has_update, is_message, leads_to,
 }
 import ./timeline { Event, Order, Payload, Source }
 
@@ -10,6 +11,14 @@ internal proof fn received_after(events: [Event], next: Event) {
     has_received(events + [next], replica, message)
       == (has_received(events, replica, message)
         or (next.replica == replica and next.source is some(:step(source)) and source == message))
+  }
+
+  claim every replica: Int, sender: Int {
+    has_received_first_state(events + [next], replica, sender)
+      == (has_received_first_state(events, replica, sender)
+        or (next.replica == replica
+          and next.source is some(:first_state(other))
+          and other == sender))
   }
 
   claim every replica: Int, message: Source {
@@ -34,6 +43,18 @@ internal proof fn heard_after(events: [Event], next: Event) {
   }
 }
 
+internal proof fn heard_from_after(events: [Event], next: Event) {
+  require if next.source is some(:step(source)) { source < events.size }
+  claim every replica: Int, sender: Int {
+    has_heard_from(events + [next], replica, sender)
+      == (has_heard_from(events, replica, sender)
+        or (next.replica == replica
+          and ((next.source is some(:first_state(other)) and other == sender)
+            or (next.source is some(:step(source))
+              and has_heard_from(events[..source + 1], events[source].replica, sender)))))
+  }
+}
+
 internal proof fn others_keep_their_updates(payload: Payload, events: [Event], next: Event) {
   require if next.source is some(:step(source)) { source < events.size }
   require every event in events {
@@ -54,6 +75,13 @@ internal proof fn order_is_settled(payload: Payload, order: Order, events: [Even
     if b < count {
       comes_before(payload, order, events[..count], a, b)
         == comes_before(payload, order, events, a, b)
+    }
+  }
+
+  claim every sender: Int, b: Int {
+    if b < count {
+      first_state_comes_before(payload, order, events[..count], sender, b)
+        == first_state_comes_before(payload, order, events, sender, b)
     }
   }
 }

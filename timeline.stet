@@ -282,6 +282,7 @@ pub fn Timeline.record(edit self, event: Event) fails Refusal {
 
   proof lemmas.received_after(before.events, event)
   proof lemmas.heard_after(before.events, event)
+  proof lemmas.heard_from_after(before.events, event)
   proof lemmas.order_is_settled(@payload, @delivery.order, @events, at)
 
   // A message follows the same ones now as when it was sent.
@@ -289,6 +290,13 @@ pub fn Timeline.record(edit self, event: Event) fails Refusal {
     every step: Int {
       before.messages[source].follows.steps.has(step)
         == rules.comes_before(@payload, @delivery.order, before.events, step, source)
+    }
+  }
+
+  prove if event.source is some(:step(source)) {
+    every sender: Int {
+      before.messages[source].follows.first_states.has(sender)
+        == rules.first_state_comes_before(@payload, @delivery.order, before.events, sender, source)
     }
   }
 
@@ -315,6 +323,27 @@ pub fn Timeline.record(edit self, event: Event) fails Refusal {
     every step: Int {
       @lanes[r].overtaken.steps.has(step)
         == is_overtaken(@payload, @delivery.order, @events, r, step)
+    }
+  }
+
+  prove every r in 0..@lanes.size {
+    every sender: Int {
+      @lanes[r].received.first_states.has(sender)
+        == rules.has_received_first_state(@events, r, sender)
+    }
+  }
+
+  prove every r in 0..@lanes.size {
+    every sender: Int {
+      @lanes[r].earlier.first_states.has(sender)
+        == first_state_is_earlier(@payload, @delivery.order, @events, r, sender)
+    }
+  }
+
+  prove every r in 0..@lanes.size {
+    every sender: Int {
+      @lanes[r].overtaken.first_states.has(sender)
+        == first_state_is_overtaken(@payload, @delivery.order, @events, r, sender)
     }
   }
 }
