@@ -2,10 +2,13 @@
 // slip in that rule would show up here. This file is only here for its proofs.
 
 import ./lemmas
-import ./rules { has_heard, has_received, has_update, is_edit }
+import ./rules {
+  has_heard, has_heard_from, has_received, has_received_first_state, has_update, is_edit,
+}
 import ./timeline { Delivery, Event, Payload, Timeline }
 
-// Without repeats, no message reaches a replica twice.
+// Without repeats, no message reaches a replica twice, whether it's a first state or a step sent
+// it.
 pub proof fn nothing_comes_twice(timeline: Timeline, first: Int, second: Int) {
   require timeline.delivery.repeats is :no_repeats
   require 0 <= first < second < timeline.events.size and timeline.events[second].source is not none
@@ -31,6 +34,79 @@ pub proof fn no_cause_is_missing(timeline: Timeline, replica: Int, update: Int) 
 
   if timeline.payload is :updates {
     has_causes(timeline.delivery, timeline.events, replica, update)
+  }
+}
+
+// Unless any order is allowed, a first state never first arrives after another of its sender's.
+pub proof fn no_first_state_is_late(timeline: Timeline, at: Int, sender: Int, step: Int) {
+  require timeline.delivery.order is not :any_order
+  require brings_first_state(timeline.events, at, sender)
+  require 0 <= step < at and timeline.events[step].replica == sender
+  claim not has_received(timeline.events[..at], timeline.events[at].replica, step)
+}
+
+// In causal order, it never first arrives once its receiver has heard, however indirectly, of any
+// step that its sender took, or in which it was merged.
+pub proof fn no_first_state_is_stale(timeline: Timeline, at: Int, sender: Int, step: Int) {
+  require timeline.delivery.order is :causal
+  require brings_first_state(timeline.events, at, sender)
+  require 0 <= step < at and comes_of(timeline.events[step], sender)
+  claim not has_heard(timeline.events[..at], timeline.events[at].replica, step)
+
+  hears_of_the_start(timeline.events[..at], timeline.events[at].replica, sender, step)
+  was_told(timeline.events[..at], timeline.events[at].replica, sender)
+}
+
+// Merging a first state changes no replica's updates, so it doesn't change who is compared.
+pub proof fn a_first_state_brings_nothing(timeline: Timeline, at: Int, replica: Int, update: Int) {
+  require 0 <= at < timeline.events.size and timeline.events[at].source is some(:first_state(_))
+  claim has_update(timeline.payload, timeline.events[..at + 1], replica, update)
+    == has_update(timeline.payload, timeline.events[..at], replica, update)
+}
+
+// Whether the step `at` merges the first state of `sender`, and its replica hadn't done so before.
+spec fn brings_first_state(events: [Event], at: Int, sender: Int) -> Bool {
+  0 <= at < events.size
+    and events[at].source is some(:first_state(other))
+    and other == sender
+    and not events[..at].has(events[at])
+}
+
+spec fn comes_of(event: Event, sender: Int) -> Bool {
+  event.replica == sender or (event.source is some(:first_state(other)) and other == sender)
+}
+
+proof fn hears_of_the_start(events: [Event], replica: Int, sender: Int, step: Int) {
+  require 0 <= step < events.size and comes_of(events[step], sender)
+  claim if has_heard(events, replica, step) { has_heard_from(events, replica, sender) }
+  decreases events.size
+
+  at = events.size - 1
+  if step < at { hears_of_the_start(events[..at], replica, sender, step) }
+  if events[at].source is some(:step(source)) and step <= source < at {
+    hears_of_the_start(events[..source + 1], events[source].replica, sender, step)
+  }
+}
+
+// A replica only hears from another by its first state, or by a message that comes after that.
+proof fn was_told(events: [Event], replica: Int, sender: Int) {
+  claim if has_heard_from(events, replica, sender) {
+    replica == sender
+      or has_received_first_state(events, replica, sender)
+      or any other in 0..events.size {
+        rules.first_state_comes_before(:states, :causal, events, sender, other)
+          and has_received(events, replica, other)
+      }
+  }
+
+  decreases events.size
+
+  if events.size > 0 {
+    at = events.size - 1
+    was_told(events[..at], replica, sender)
+    prove events == events[..at] + [events[at]]
+    lemmas.received_after(events[..at], events[at])
+    lemmas.order_is_settled(:states, :causal, events, at)
   }
 }
 
