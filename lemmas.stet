@@ -1,8 +1,8 @@
 // What one more event does to each of the terms in rules.stet.
 
 import ./rules {
-  comes_before, first_state_comes_before, has_heard, has_heard_from, has_just_received,
-  has_received, has_received_first_state, has_update, is_message, leads_to,
+  comes_before, first_state_comes_before, has_heard, has_just_received, has_received,
+  has_received_first_state, has_update, is_message, leads_to,
 }
 import ./timeline { Event, Order, Payload, Source }
 
@@ -40,18 +40,6 @@ internal proof fn heard_after(events: [Event], next: Event) {
           and (step == events.size
             or (next.source is some(:step(source))
               and (step == source or leads_to(events, step, source))))))
-  }
-}
-
-internal proof fn heard_from_after(events: [Event], next: Event) {
-  require if next.source is some(:step(source)) { source < events.size }
-  claim every replica: Int, sender: Int {
-    has_heard_from(events + [next], replica, sender)
-      == (has_heard_from(events, replica, sender)
-        or (next.replica == replica
-          and ((next.source is some(:first_state(other)) and other == sender)
-            or (next.source is some(:step(source))
-              and has_heard_from(events[..source + 1], events[source].replica, sender)))))
   }
 }
 

@@ -101,13 +101,7 @@ proof fn was_told(events: [Event], replica: Int, sender: Int) {
 
   decreases events.size
 
-  if events.size > 0 {
-    at = events.size - 1
-    was_told(events[..at], replica, sender)
-    prove events == events[..at] + [events[at]]
-    lemmas.received_after(events[..at], events[at])
-    lemmas.order_is_settled(:states, :causal, events, at)
-  }
+  if events.size > 0 { was_told(events[..events.size - 1], replica, sender) }
 }
 
 spec fn is_allowed(delivery: Delivery, events: [Event]) -> Bool {

@@ -282,7 +282,6 @@ pub fn Timeline.record(edit self, event: Event) fails Refusal {
 
   proof lemmas.received_after(before.events, event)
   proof lemmas.heard_after(before.events, event)
-  proof lemmas.heard_from_after(before.events, event)
   proof lemmas.order_is_settled(@payload, @delivery.order, @events, at)
 
   // A message follows the same ones now as when it was sent.
@@ -290,13 +289,6 @@ pub fn Timeline.record(edit self, event: Event) fails Refusal {
     every step: Int {
       before.messages[source].follows.steps.has(step)
         == rules.comes_before(@payload, @delivery.order, before.events, step, source)
-    }
-  }
-
-  prove if event.source is some(:step(source)) {
-    every sender: Int {
-      before.messages[source].follows.first_states.has(sender)
-        == rules.first_state_comes_before(@payload, @delivery.order, before.events, sender, source)
     }
   }
 
