@@ -239,10 +239,15 @@ fn Timeline.arrivals(self, replica: Replica, is_news: Bool) -> List<Source> {
     }
   }
 
-  for at, message in @messages {
+  held = @lanes[replica].updates
+  for at, event in @events {
+    if not sends(@payload, event) { continue }
+
+    // An update only carries itself, and looking up one is quicker than comparing two sets.
+    is_held = if @payload is :updates { held.has(at) } else { held.has_all(@messages[at].carries) }
+    if is_held == is_news { continue }
+
     source = Source.step(at)
-    if not sends(@payload, @events[at]) { continue }
-    if @lanes[replica].updates.has_all(message.carries) == is_news { continue }
     if @refusal(Event { replica, source }) is none { sources.push(source) }
   }
 
