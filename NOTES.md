@@ -27,6 +27,8 @@
   let them catch up. A merge of a state that's no longer sent may take its sender's older state, or
   its first one. Reduction never changes an edit's value. Nor does it move a single edit to another
   replica, so a long report may pass the work back and forth more often than the flaw needs.
+- The merge of a first state is a step, so its replica sends a state after it, even if nothing
+  changed. A report may keep one for that alone, where the flaw needs the same state sent twice.
 - After the first divergence, `histories` more are grown, none with more edits, and the smallest
   result is reported. If a type has several flaws, that may show another than the first one found.
 - A comparison of replicas that have no updates yet can fail, but isn't counted in `comparisons`.

@@ -48,7 +48,7 @@ Problem<Edit: Shown, View: Shown> is Shown {
   }
 }
 
-// Describes a type whose replicas send each other their whole states.
+// Describes a type whose replicas send each other their whole states, from their first ones on.
 // - `start` returns a replica's first state, given its number.
 // - `edits` lists the edits that are possible in a state. No other edit is ever made.
 // - `perform` makes an edit.
