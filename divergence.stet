@@ -30,7 +30,7 @@ pub type Divergence<Edit, View> {
   }
 
 pub Divergence<Edit: Shown, View: Shown> is Shown {
-  fn text(self) -> Text { drawing.draw(self) }
+  fn text(self) -> Text { drawing.draw_divergence(self) }
 }
 
 // Returns the report for a run whose latest step made two replicas disagree, and otherwise none.
@@ -74,36 +74,4 @@ pub fn Divergence.concurrent(self) -> List<(Size, Size)> {
   concurrency.pairs(@timeline.events, @updates())
 }
 
-// Returns the replicas that take part, in the order that they first act or are heard from.
-internal fn Divergence.lanes(self) -> List<Replica> {
-  var lanes = List<Replica>()
-  for event in @timeline.events {
-    _ = lanes.push_unique(event.replica)
-    if event.source is some(:first_state(sender)) { _ = lanes.push_unique(sender) }
-  }
-
-  for replica in [@left, @right] { _ = lanes.push_unique(replica) }
-  lanes
-}
-
-// What "smaller" means, with what matters most first. The last two only make the names tidy.
-internal data Bulk {
-  edits: Size,
-  replicas: Size,
-  steps: Size,
-  highest_replica: Size,
-  lanes: List<Replica>,
-}
-
-Bulk is Ordered
-
-internal fn Divergence.bulk(self) -> Bulk {
-  lanes = @lanes()
-  Bulk {
-    edits: @timeline.events.count(event => event.source is none),
-    replicas: lanes.size,
-    steps: @timeline.events.size,
-    highest_replica: @history.replicas - 1,
-    lanes,
-  }
-}
+internal fn Divergence.lanes(self) -> List<Replica> { @timeline.taking_part([@left, @right]) }

@@ -3,38 +3,41 @@
 import json
 import unicode
 import ./divergence { Divergence }
+import ./history { Step }
 import ./timeline { Replica, Source, Timeline }
 
-internal fn draw<Edit: Shown, View: Shown>(found: Divergence<Edit, View>) -> Text {
-  timeline = found.timeline
+internal fn draw_divergence<Edit: Shown, View: Shown>(found: Divergence<Edit, View>) -> Text {
   left = replica_name(found.left)
   right = replica_name(found.right)
   updates = found.updates()
   held = if updates.is_empty() {
     "no updates yet"
   } else {
-    "the same updates ({update_names(timeline, updates)})"
+    "the same updates ({update_names(found.timeline, updates)})"
   }
 
-  var lines: List<Text> = [
+  heading = [
     "{left} and {right} have {held}, but disagree.",
     "  {left} shows {one_line("{found.left_view}")}",
     "  {right} shows {one_line("{found.right_view}")}",
   ]
 
-  if not found.history.steps.is_empty() {
-    lines += ["", step_table(found), "", concurrent_updates(found)]
-  }
-
-  lines.join("\n")
+  steps = found.history.steps
+  if steps.is_empty() { return heading.join("\n") }
+  rows = step_table(found.timeline, steps, found.shown, found.lanes().sorted())
+  pairs = concurrent_updates(found.timeline, steps, found.concurrent())
+  "{heading.join("\n")}\n\n{rows}\n\n{pairs}"
 }
 
-fn step_table<Edit: Shown, View: Shown>(found: Divergence<Edit, View>) -> Text {
-  timeline = found.timeline
-  lanes = found.lanes().sorted()
+fn step_table<Edit: Shown, View: Shown>(
+  timeline: Timeline,
+  steps: [Step<Edit>],
+  shown: [View],
+  lanes: [Replica],
+) -> Text {
   heading = lanes.map(replica => replica_name(replica).pad_end(lane_width - 1)).join(" ")
   var rows: List<List<Text>> = [["step", heading.trim_end(), "", "then shows"]]
-  for at, step in found.history.steps {
+  for at, step in steps {
     action = match step {
       :makes(_, change) => "makes {update_name(timeline, at)}: {one_line("{change}")}"
       :receives(_, source) => arrival(timeline, at, :step(source))
@@ -47,7 +50,7 @@ fn step_table<Edit: Shown, View: Shown>(found: Divergence<Edit, View>) -> Text {
       "{at}",
       lane_row(lanes, replica, sender),
       "{replica_name(replica)} {action}",
-      one_line("{found.shown[at]}"),
+      one_line("{shown[at]}"),
     ])
   }
 
@@ -90,22 +93,25 @@ fn arrival(timeline: Timeline, at: Size, source: Source) -> Text {
   if timeline.events[..at].has(event) { "{message} again" } else { message }
 }
 
-fn concurrent_updates<Edit: Shown, View>(found: Divergence<Edit, View>) -> Text {
-  pairs = found.concurrent()
+fn concurrent_updates<Edit: Shown>(
+  timeline: Timeline,
+  steps: [Step<Edit>],
+  pairs: [(Size, Size)],
+) -> Text {
   if pairs.is_empty() { return "No concurrent updates are involved." }
 
   var lines = List<Text>()
   for group in pairs.chunks_by(pair => pair.0) {
-    others = group.map(pair => operation(found, pair.1)).join(", ")
-    lines.push("{operation(found, group[0].0)} is concurrent with {others}.")
+    others = group.map(pair => operation(timeline, steps, pair.1)).join(", ")
+    lines.push("{operation(timeline, steps, group[0].0)} is concurrent with {others}.")
   }
 
   lines.join("\n")
 }
 
-fn operation<Edit: Shown, View>(found: Divergence<Edit, View>, update: Size) -> Text {
-  :makes(_, change) = found.history.steps[update] else panic("an update is made by an edit")
-  "{update_name(found.timeline, update)} ({one_line("{change}")})"
+fn operation<Edit: Shown>(timeline: Timeline, steps: [Step<Edit>], update: Size) -> Text {
+  :makes(_, change) = steps[update] else panic("an update is made by an edit")
+  "{update_name(timeline, update)} ({one_line("{change}")})"
 }
 
 // Names replicas as a spreadsheet names columns: A to Z, and then AA.

@@ -1,7 +1,7 @@
 // Grows one random history, and then finishes it in several ways.
 
 import random { Rng }
-import ./divergence { Divergence }
+import ./finding { Finding }
 import ./history { Step }
 import ./run { Run, always_agreed }
 import ./timeline { Replica, Source }
@@ -48,13 +48,13 @@ internal fn Growth.new(
 // Makes up to `edits` edits with some deliveries between them, and with an outage for none, some or
 // all of them. From there, it delivers everything else `orders` times over, each time in a random
 // order.
-internal fn Growth.explore(edit self, edits: Size, orders: Size) fails Divergence<Edit, View> {
+internal fn Growth.explore(edit self, edits: Size, orders: Size) fails Finding<Edit, View> {
   claim if succeeds and (old @run).others_agree() { (old @run).agrees() }
   claim if succeeds and (old @run).others_agree() { always_agreed() }
   claim if succeeds { Growth.deliver_everything.calls.size == orders }
-  claim if fails found { found.timeline.delivery == @run.timeline.delivery }
+  claim if fails found { found.timeline().delivery == @run.timeline.delivery }
 
-  if divergence.of(@run) is some(found) { fail found }
+  if finding.of(@run) is some(found) { fail found }
   outage_length = @none_some_or_all(edits)
   outage_start = @none_some_or_all(edits - outage_length)
   for turn in 0..edits {
@@ -96,9 +96,9 @@ fn Growth.pick_message(edit self, replica: Replica, sources: [Source]) -> Source
 }
 
 // Makes an edit, unless no replica has one to offer.
-fn Growth.make_edit(edit self) fails Divergence<Edit, View> {
+fn Growth.make_edit(edit self) fails Finding<Edit, View> {
   claim if succeeds and (old @run).agrees() { @run.agrees() and always_agreed() }
-  claim if fails found { found.timeline.delivery == @run.timeline.delivery }
+  claim if fails found { found.timeline().delivery == @run.timeline.delivery }
 
   first = @next_replica()
   replicas = @run.timeline.replicas()
@@ -112,9 +112,9 @@ fn Growth.make_edit(edit self) fails Divergence<Edit, View> {
 }
 
 // Returns false if no news can reach the replica. Outside an outage, it then has every update.
-fn Growth.deliver_news(edit self, replica: Replica) -> Bool fails Divergence<Edit, View> {
+fn Growth.deliver_news(edit self, replica: Replica) -> Bool fails Finding<Edit, View> {
   claim if succeeds and (old @run).agrees() { @run.agrees() and always_agreed() }
-  claim if fails found { found.timeline.delivery == @run.timeline.delivery }
+  claim if fails found { found.timeline().delivery == @run.timeline.delivery }
 
   source = @pick_message(replica, @run.timeline.news(replica)) else return false
   @play(history.receiving(replica, source))
@@ -122,9 +122,9 @@ fn Growth.deliver_news(edit self, replica: Replica) -> Bool fails Divergence<Edi
   true
 }
 
-fn Growth.deliver_old_news(edit self) fails Divergence<Edit, View> {
+fn Growth.deliver_old_news(edit self) fails Finding<Edit, View> {
   claim if succeeds and (old @run).agrees() { @run.agrees() and always_agreed() }
-  claim if fails found { found.timeline.delivery == @run.timeline.delivery }
+  claim if fails found { found.timeline().delivery == @run.timeline.delivery }
 
   for _ in 0..@rng.between(0, @habits.old_news) {
     replica = @next_replica()
@@ -134,9 +134,9 @@ fn Growth.deliver_old_news(edit self) fails Divergence<Edit, View> {
   }
 }
 
-fn Growth.deliver_everything(edit self) fails Divergence<Edit, View> {
+fn Growth.deliver_everything(edit self) fails Finding<Edit, View> {
   claim if succeeds and (old @run).agrees() { @run.agrees() and always_agreed() }
-  claim if fails found { found.timeline.delivery == @run.timeline.delivery }
+  claim if fails found { found.timeline().delivery == @run.timeline.delivery }
 
   var behind = List.filled_by(@run.timeline.replicas(), replica => Replica(replica))
   while not behind.is_empty() {
@@ -145,15 +145,15 @@ fn Growth.deliver_everything(edit self) fails Divergence<Edit, View> {
   }
 }
 
-fn Growth.play(edit self, step: Step<Edit>) fails Divergence<Edit, View> {
+fn Growth.play(edit self, step: Step<Edit>) fails Finding<Edit, View> {
   claim if succeeds and (old @run).agrees() { @run.agrees() and always_agreed() }
-  claim if fails found { found.timeline.delivery == @run.timeline.delivery }
+  claim if fails found { found.timeline().delivery == @run.timeline.delivery }
 
   @run.play(step) catch refusal {
     if refusal is :not_offered { panic("an edit has to equal itself, so it can't hold a NaN") }
     panic("deliveries are chosen from those that are allowed")
   }
 
-  if divergence.of(@run) is some(found) { fail found }
+  if finding.of(@run) is some(found) { fail found }
   @comparisons += @run.comparisons()
 }

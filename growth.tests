@@ -216,7 +216,7 @@ test "growth stops at the first disagreement of any pair, in whichever order tha
     blind.explore(3, orders)
     whole = History { replicas: 4, steps: blind.run.steps }
     if playing.steps_to_disagree(subject.behavior, whole) is some(count) {
-      expect growth.explore(3, 2) fails found and found.history.steps == whole.steps[..count]
+      expect growth.explore(3, 2) fails found and found.history().steps == whole.steps[..count]
       return
     }
   }

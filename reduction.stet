@@ -3,7 +3,7 @@
 // A smaller history is never cut out of the larger one's results. It's played from the start, so
 // its updates are made afresh, and a step that has lost what it depends on is left out.
 
-import ./divergence { Divergence }
+import ./finding { Finding }
 import ./history { Step }
 import ./run { Behavior, Run }
 import ./timeline { Replica, Source }
@@ -11,12 +11,12 @@ import ./timeline { Replica, Source }
 internal type Reduction<State: Copy + Owned, Edit: Copy + Owned + Equal, Message: Copy + Owned, View: Copy + Owned + Equal> {
   behavior: Behavior<State, Edit, Message, View>,
   // The smallest so far.
-  pub readonly best: Divergence<Edit, View>,
+  pub readonly best: Finding<Edit, View>,
   // What each attempt tries in turn. An older state may keep a flaw in view, or hide it.
   fallbacks: List<Fallback> = [],
 }
   // A smaller history is never found by loosening the conditions.
-  claim every method { @best.timeline.delivery == old @best.timeline.delivery }
+  claim every method { @best.timeline().delivery == old @best.timeline().delivery }
 
 // What a step receives when the message that it had received is no longer sent.
 type Fallback =
@@ -29,7 +29,7 @@ type Fallback =
 
 internal fn Reduction.new(
   behavior: Behavior<State, Edit, Message, View>,
-  take found: Divergence<Edit, View>,
+  take found: Finding<Edit, View>,
 ) -> Reduction<State, Edit, Message, View> {
   Reduction { behavior, best: found }
 }
@@ -50,7 +50,7 @@ fn Reduction.run_with(edit self, fallbacks: [Fallback]) {
   @fallbacks = fallbacks
   loop {
     before = @best.bulk()
-    _ = @attempt(@best.history.steps, _ => true)  // This sheds the replicas that never act.
+    _ = @attempt(@best.history().steps, _ => true)  // This sheds the replicas that never act.
     @remove_steps(edits: true)
     @remove_replicas()
     @remove_steps(edits: false)
@@ -68,7 +68,7 @@ fn Reduction.remove_steps(edit self, edits: Bool) {
       positions = @positions(edits)
       if start >= positions.size { break }
       removed = Set.of(positions[start..].first_items(length))
-      if not @attempt(@best.history.steps, at => not removed.has(at)) { start += length }
+      if not @attempt(@best.history().steps, at => not removed.has(at)) { start += length }
     }
 
     length /= 2
@@ -77,7 +77,7 @@ fn Reduction.remove_steps(edit self, edits: Bool) {
 
 fn Reduction.positions(self, edits: Bool) -> List<Size> {
   var found = List<Size>()
-  for at, step in @best.history.steps {
+  for at, step in @best.history().steps {
     if (step is :makes(_, _)) == edits { found.push(at) }
   }
 
@@ -88,7 +88,7 @@ fn Reduction.positions(self, edits: Bool) -> List<Size> {
 // replica take them over.
 fn Reduction.remove_replicas(edit self) {
   for replica in @best.lanes() {
-    steps = copy @best.history.steps
+    steps = copy @best.history().steps
     if @attempt(steps, at => not steps[at].names(replica)) { continue }
     for heir in @best.lanes() {
       if heir != replica
@@ -112,7 +112,7 @@ fn Reduction.rename_replicas(edit self) {
 }
 
 fn Reduction.attempt_renaming(edit self, rename: fn(Replica) -> Replica) -> Bool {
-  steps = @best.history.steps.map(step => match step {
+  steps = @best.history().steps.map(step => match step {
     :makes(replica, change) => Step<Edit>.makes(rename(replica), change)
     :receives(replica, source) => Step<Edit>.receives(rename(replica), source)
     :receives_first_state(replica, sender) =>
@@ -141,8 +141,8 @@ fn Reduction.play(
   steps: [Step<Edit>],
   keeps: fn(Size) -> Bool,
   fallback: Fallback,
-) -> Divergence<Edit, View>? {
-  claim if result is some(found) { found.timeline.delivery == @best.timeline.delivery }
+) -> Finding<Edit, View>? {
+  claim if result is some(found) { found.timeline().delivery == @best.timeline().delivery }
 
   var lanes = List<Replica>()
   for at, step in steps {
@@ -156,10 +156,11 @@ fn Reduction.play(
     }
   }
 
-  // With no steps, all that's left to find is a disagreement at the start.
-  replicas = max(2, 1 + (lanes.max() else @best.right))
-  var run = Run.new(@behavior, @best.timeline.delivery, replicas)
-  if divergence.of(run) is some(found) { return found }
+  // With no steps, all that's left to find is a problem at the start.
+  highest = lanes.max() else @best.lanes().max() else panic("a problem is about some replica")
+  replicas = max(2, 1 + highest)
+  var run = Run.new(@behavior, @best.timeline().delivery, replicas)
+  if finding.of(run) is some(found) { return found }
 
   // For each of the old steps, the message that takes the place of its own, if any.
   var stand_ins = List<Source?>()
@@ -171,7 +172,7 @@ fn Reduction.play(
     replica = step.event().replica
     is_played = keeps(at) and play_if_possible(edit run, step, stand_ins)
     if is_played {
-      if divergence.of(run) is some(found) { return found }
+      if finding.of(run) is some(found) { return found }
       latest[replica] = :step(run.steps.size - 1)
     }
 
@@ -183,7 +184,7 @@ fn Reduction.play(
   for replica in lanes {
     while run.timeline.news(replica).first() is some(source) {
       run.play(history.receiving(replica, source)) catch _ { panic("news is allowed to arrive") }
-      if divergence.of(run) is some(found) { return found }
+      if finding.of(run) is some(found) { return found }
     }
   }
 

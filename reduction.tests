@@ -17,9 +17,9 @@ fn reduced<State: Copy + Owned, Edit: Copy + Owned + Equal + Shown, Message: Cop
   large: History<Edit>,
 ) -> History<Edit> {
   subject.replay(delivery, large) catch :diverged(found) {
-    var reduction = Reduction.new(subject.behavior, found)
+    var reduction = Reduction.new(subject.behavior, :diverged(found))
     reduction.run()
-    return reduction.best.history
+    return reduction.best.history()
   }
 
   panic("the history has to diverge")

@@ -3,6 +3,7 @@
 pub module
 
 import ./divergence
+import ./finding { Finding }
 import ./growth { Growth }
 import ./history
 import ./run { Behavior, Run }
@@ -111,7 +112,7 @@ pub fn Subject.check(self, delivery: Delivery, options: Options = Options {}) ->
   claim if fails :diverged(found) { found.timeline.delivery == delivery }
 
   comparisons = Search { behavior: @behavior, delivery, options }.run() catch found {
-    fail :diverged(found)
+    fail problem(found)
   }
 
   if comparisons == 0 { fail :nothing_compared }
@@ -129,15 +130,23 @@ pub fn Subject.replay(self, delivery: Delivery, recorded: History<Edit>) -> igno
   claim if fails :diverged(found) { found.timeline.delivery == delivery }
 
   var played = Run.new(@behavior, delivery, recorded.replicas), comparisons = 0
-  if divergence.of(played) is some(found) { fail :diverged(found) }
+  if finding.of(played) is some(found) { fail problem(found) }
   for position, step in recorded.steps {
     played.play(step) catch refusal { fail :impossible_step(position, refusal) }
-    if divergence.of(played) is some(found) { fail :diverged(found) }
+    if finding.of(played) is some(found) { fail problem(found) }
     comparisons += played.comparisons()
   }
 
   if comparisons == 0 { fail :nothing_compared }
   Agreement { histories: 1, comparisons }
+}
+
+fn problem<Edit: Copy + Owned, View: Copy + Owned>(
+  take found: Finding<Edit, View>,
+) -> Problem<Edit, View> {
+  match take found {
+    :diverged(report) => :diverged(report)
+  }
 }
 
 fn send_state<State: Copy + Owned>(state: State) -> State? { state }

@@ -1,7 +1,7 @@
 // Tries many histories, from small ones to large.
 
 import random
-import ./divergence { Divergence }
+import ./finding { Finding }
 import ./growth { Growth }
 import ./history { ReplicaCount }
 import ./reduction { Reduction }
@@ -28,10 +28,10 @@ internal data Search<State: Copy + Owned, Edit: Copy + Owned + Equal, Message: C
 }
 
 // Returns how many comparisons were made, if every one agreed.
-internal fn Search.run(self) -> Int fails Divergence<Edit, View> {
+internal fn Search.run(self) -> Int fails Finding<Edit, View> {
   claim if succeeds { always_agreed() and result >= 0 }
   claim if succeeds { Growth.explore.calls.size == @options.histories }
-  claim if fails found { found.timeline.delivery == @delivery }
+  claim if fails found { found.timeline().delivery == @delivery }
 
   var comparisons = 0
   for index in 0..@options.histories {
@@ -43,8 +43,8 @@ internal fn Search.run(self) -> Int fails Divergence<Edit, View> {
 
 // Removing steps can get stuck, as when an edit names a position or an id that the removal changes.
 // So this searches again, among histories with no more edits, and reduces all that diverge.
-fn Search.smallest(self, take first: Divergence<Edit, View>) -> Divergence<Edit, View> {
-  claim if first.timeline.delivery == @delivery { result.timeline.delivery == @delivery }
+fn Search.smallest(self, take first: Finding<Edit, View>) -> Finding<Edit, View> {
+  claim if first.timeline().delivery == @delivery { result.timeline().delivery == @delivery }
 
   var best = @reduced(first)
   for index in 0..@options.histories {
@@ -58,17 +58,17 @@ fn Search.smallest(self, take first: Divergence<Edit, View>) -> Divergence<Edit,
   best
 }
 
-fn Search.reduced(self, take found: Divergence<Edit, View>) -> Divergence<Edit, View> {
+fn Search.reduced(self, take found: Finding<Edit, View>) -> Finding<Edit, View> {
   var reduction = Reduction.new(@behavior, found)
   reduction.run()
   reduction.best
 }
 
 // The histories grow with their index. The last has `most_edits` edits, and all of the replicas.
-fn Search.explore(self, index: Size, most_edits: Size) -> Int fails Divergence<Edit, View> {
+fn Search.explore(self, index: Size, most_edits: Size) -> Int fails Finding<Edit, View> {
   require index < @options.histories
   claim if succeeds { always_agreed() and result >= 0 }
-  claim if fails found { found.timeline.delivery == @delivery }
+  claim if fails found { found.timeline().delivery == @delivery }
   claim Growth.explore.calls.size == 1
   claim before Run.new(_, delivery, replicas) {
     delivery == @delivery and replicas <= @options.replicas

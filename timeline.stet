@@ -147,6 +147,19 @@ pub fn Timeline.sender(self, source: Source) -> Replica {
   }
 }
 
+// Returns the replicas that take part, in the order that they first act or are heard from, and then
+// any of the `reported` ones that do neither.
+pub fn Timeline.taking_part(self, reported: [Replica]) -> List<Replica> {
+  var replicas = List<Replica>()
+  for event in @events {
+    _ = replicas.push_unique(event.replica)
+    if event.source is some(:first_state(sender)) { _ = replicas.push_unique(sender) }
+  }
+
+  for replica in reported { _ = replicas.push_unique(replica) }
+  replicas
+}
+
 // Returns the updates that a replica has made or received, oldest first.
 pub fn Timeline.updates(self, replica: Replica) -> List<Size> {
   claim every update: Size {

@@ -13,6 +13,6 @@ pub fn diverging<State: Copy + Owned, Edit: Copy + Owned + Equal, Message: Copy 
   seed: Int,
 ) -> Divergence<Edit, View>? {
   var growth = Growth.new(Run.new(behavior, delivery, 4), random.new(seed))
-  growth.explore(8, 2) catch found { return found }
+  growth.explore(8, 2) catch :diverged(found) { return found }
   none
 }

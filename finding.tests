@@ -6,7 +6,7 @@ import ./timeline { Delivery }
 fn bulk_of(subject: Subject<Int, Int, Int, Int>, steps: [Step<Int>]) -> Bulk {
   loose = Delivery { order: :any_order, repeats: :any_time }
   subject.replay(loose, History { replicas: 3, steps }) catch :diverged(found) {
-    return found.bulk()
+    return Finding.diverged(found).bulk()
   }
 
   panic("the history has to diverge")

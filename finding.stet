@@ -1,0 +1,59 @@
+// A problem of any kind that a history shows, as the search and the reduction see it.
+
+import ./divergence { Divergence }
+import ./history { History }
+import ./run { Run }
+import ./timeline { Replica, Timeline }
+
+internal type Finding<Edit, View> = | diverged(Divergence<Edit, View>)
+
+// Returns the problem that a run's start or latest step brought, if any.
+internal fn of<State: Copy + Owned, Edit: Copy + Owned + Equal, Message: Copy + Owned, View: Copy + Owned + Equal>(
+  run: Run<State, Edit, Message, View>,
+) -> Finding<Edit, View>? {
+  claim if run.others_agree() { (result is none) == run.agrees() }
+  claim if result is some(found) { found.timeline().delivery == run.timeline.delivery }
+
+  :diverged(try divergence.of(run))
+}
+
+internal fn Finding.history(self) -> read History<Edit> {
+  match self {
+    :diverged(found) => found.history
+  }
+}
+
+internal fn Finding.timeline(self) -> read Timeline {
+  match self {
+    :diverged(found) => found.timeline
+  }
+}
+
+internal fn Finding.lanes(self) -> List<Replica> {
+  match self {
+    :diverged(found) => found.lanes()
+  }
+}
+
+// What "smaller" means, with what matters most first. The last two only make the names tidy.
+internal data Bulk {
+  edits: Size,
+  replicas: Size,
+  steps: Size,
+  highest_replica: Size,
+  lanes: List<Replica>,
+}
+
+Bulk is Ordered
+
+internal fn Finding.bulk(self) -> Bulk {
+  events = @timeline().events
+  lanes = @lanes()
+  Bulk {
+    edits: events.count(event => event.source is none),
+    replicas: lanes.size,
+    steps: events.size,
+    highest_replica: @history().replicas - 1,
+    lanes,
+  }
+}
