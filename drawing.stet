@@ -1,9 +1,10 @@
-// Draws a divergence as text, with a lane for each replica and a row for each step.
+// Draws a report as text, with a lane for each replica and a row for each step.
 
 import json
 import unicode
 import ./divergence { Divergence }
 import ./history { Step }
+import ./mistake { Mistake }
 import ./timeline { Replica, Source, Timeline }
 
 internal fn draw_divergence<Edit: Shown, View: Shown>(found: Divergence<Edit, View>) -> Text {
@@ -22,11 +23,41 @@ internal fn draw_divergence<Edit: Shown, View: Shown>(found: Divergence<Edit, Vi
     "  {right} shows {one_line("{found.right_view}")}",
   ]
 
-  steps = found.history.steps
-  if steps.is_empty() { return heading.join("\n") }
-  rows = step_table(found.timeline, steps, found.shown, found.lanes().sorted())
-  pairs = concurrent_updates(found.timeline, steps, found.concurrent())
-  "{heading.join("\n")}\n\n{rows}\n\n{pairs}"
+  draw(heading, found.timeline, found.history.steps, found.shown, found.lanes(), found.concurrent())
+}
+
+internal fn draw_mistake<Edit: Shown, View: Shown>(found: Mistake<Edit, View>) -> Text {
+  replica = replica_name(found.replica)
+  updates = found.updates()
+  held = if updates.is_empty() {
+    "no updates yet"
+  } else {
+    "these updates ({update_names(found.timeline, updates)})"
+  }
+
+  shows = "  {replica} shows {one_line("{found.view}")}"
+  heading: List<Text> = match found.reason {
+    :breaks(name) => ["{replica} has {held}, and breaks the rule {quote(name)}.", shows]
+  }
+
+  draw(heading, found.timeline, found.history.steps, found.shown, found.lanes(), found.concurrent())
+}
+
+fn draw<Edit: Shown, View: Shown>(
+  heading: [Text],
+  timeline: Timeline,
+  steps: [Step<Edit>],
+  shown: [View],
+  lanes: [Replica],
+  pairs: [(Size, Size)],
+) -> Text {
+  var parts: List<Text> = [heading.join("\n")]
+  if not steps.is_empty() {
+    parts.push(step_table(timeline, steps, shown, lanes.sorted()))
+    parts.push(concurrent_updates(timeline, steps, pairs))
+  }
+
+  parts.join("\n\n")
 }
 
 fn step_table<Edit: Shown, View: Shown>(
@@ -137,15 +168,17 @@ fn update_names(timeline: Timeline, updates: [Size]) -> Text {
   updates.map(update => update_name(timeline, update)).join(", ")
 }
 
-// Quotes text that would otherwise break a row, or differ from another view invisibly. It's quoted
-// as JSON, with an escape for each character that can't be seen.
+// Quotes text that would otherwise break a row, or differ from another view invisibly.
 fn one_line(text: Str) -> Text {
   is_plain = not text.is_empty()
     and not text.starts_with(`"`)
     and text.trim() == text
     and text.chars.all(is_visible)
-  if is_plain { return text }
+  if is_plain { text } else { quote(text) }
+}
 
+// Quotes text as JSON, with an escape for each character that can't be seen.
+fn quote(text: Str) -> Text {
   var quoted = ""
   for c in json.quote(text).chars {
     if is_visible(c) {

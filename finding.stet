@@ -2,36 +2,42 @@
 
 import ./divergence { Divergence }
 import ./history { History }
+import ./mistake { Mistake }
 import ./run { Run }
 import ./timeline { Replica, Timeline }
 
-internal type Finding<Edit, View> = | diverged(Divergence<Edit, View>)
+internal type Finding<Edit, View> = diverged(Divergence<Edit, View>) | mistaken(Mistake<Edit, View>)
 
-// Returns the problem that a run's start or latest step brought, if any.
+// Returns the problem that a run's start or latest step brought, if any. A view that's rejected
+// comes before a disagreement.
 internal fn of<State: Copy + Owned, Edit: Copy + Owned + Equal, Message: Copy + Owned, View: Copy + Owned + Equal>(
   run: Run<State, Edit, Message, View>,
 ) -> Finding<Edit, View>? {
   claim if run.others_agree() { (result is none) == run.agrees() }
   claim if result is some(found) { found.timeline().delivery == run.timeline.delivery }
 
+  if mistake.of(run) is some(found) { return :mistaken(found) }
   :diverged(try divergence.of(run))
 }
 
 internal fn Finding.history(self) -> read History<Edit> {
   match self {
     :diverged(found) => found.history
+    :mistaken(found) => found.history
   }
 }
 
 internal fn Finding.timeline(self) -> read Timeline {
   match self {
     :diverged(found) => found.timeline
+    :mistaken(found) => found.timeline
   }
 }
 
 internal fn Finding.lanes(self) -> List<Replica> {
   match self {
     :diverged(found) => found.lanes()
+    :mistaken(found) => found.lanes()
   }
 }
 

@@ -3,7 +3,7 @@
 import random { Rng }
 import ./finding { Finding }
 import ./history { Step }
-import ./run { Run, always_agreed }
+import ./run { Coverage, Run, always_agreed }
 import ./timeline { Replica, Source }
 
 // How the replicas behave in one history. These are drawn afresh for each, since some bugs need a
@@ -25,7 +25,7 @@ internal type Growth<State: Copy + Owned, Edit: Copy + Owned + Equal, Message: C
   habits: Habits,
   acting: Replica = 0,
   is_in_outage: Bool = false,
-  pub readonly comparisons: Size = 0,
+  pub readonly coverage: Coverage = Coverage {},
 }
   claim every method { @run.timeline.delivery == old @run.timeline.delivery }
 
@@ -155,5 +155,5 @@ fn Growth.play(edit self, step: Step<Edit>) fails Finding<Edit, View> {
   }
 
   if finding.of(@run) is some(found) { fail found }
-  @comparisons += @run.comparisons()
+  @coverage.add(@run.coverage())
 }

@@ -228,6 +228,6 @@ test "growth counts every comparison" (payload: Payload, delivery: Delivery, see
   behavior = Behavior { payload, start: nothing, announce, edits: one_edit, perform, receive, view }
   var growth = growing(behavior, delivery, seed)
   growth.explore(3, 1)
-  expect growth.comparisons
+  expect growth.coverage.comparisons
     == playing.comparisons(payload, History { replicas: 4, steps: growth.run.steps })
 }

@@ -1,4 +1,4 @@
-// Makes a diverging history smaller, for as long as it goes on diverging.
+// Makes a history smaller, for as long as it goes on showing a problem of any kind.
 //
 // A smaller history is never cut out of the larger one's results. It's played from the start, so
 // its updates are made afresh, and a step that has lost what it depends on is left out.
@@ -135,7 +135,7 @@ fn Reduction.attempt(edit self, steps: [Step<Edit>], keeps: fn(Size) -> Bool) ->
   false
 }
 
-// Plays the steps that are kept, as far as they're still possible, until two replicas disagree.
+// Plays the steps that are kept, as far as they're still possible, until they show a problem.
 fn Reduction.play(
   self,
   steps: [Step<Edit>],

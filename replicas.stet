@@ -1,12 +1,14 @@
-// Tests whether the replicas of a mergeable data type agree.
+// Tests whether the replicas of a mergeable data type agree, and show what they should.
 
 pub module
 
 import ./divergence
+import ./expectations { Rule }
 import ./finding { Finding }
 import ./growth { Growth }
 import ./history
-import ./run { Behavior, Run }
+import ./mistake
+import ./run { Behavior, Coverage, Run }
 import ./search { Search }
 import ./timeline
 
@@ -21,20 +23,27 @@ pub type Options = search.Options
 pub type Step<Edit> = history.Step<Edit>
 pub type History<Edit> = history.History<Edit>
 pub type Divergence<Edit, View> = divergence.Divergence<Edit, View>
+pub type Mistake<Edit, View> = mistake.Mistake<Edit, View>
 
 // A data type to be tested. Make one with `merging` or `applying`.
 pub type Subject<State: Copy + Owned, Edit: Copy + Owned + Equal + Shown, Message: Copy + Owned, View: Copy + Owned + Equal + Shown> {
   internal behavior: Behavior<State, Edit, Message, View>,
 }
 
-// What was tried without finding a disagreement. A comparison is of two replicas that had the same
-// updates, and at least one.
-pub data Agreement { histories: Int, comparisons: Int }
+// What was tried without finding a problem. A comparison is of two replicas that had the same
+// updates, and at least one. A judgment is a step after which its replica had an update, and some
+// expectation answered.
+pub data Agreement { histories: Int, comparisons: Int, judgments: Int = 0 }
 
 pub type Problem<Edit, View> =
   | diverged(Divergence<Edit, View>)
-  // No two replicas ever had the same updates, apart from none at all, so nothing was tested.
+  // A replica's view broke the rule with this name.
+  | broken_rule(Mistake<Edit, View>, Text)
+  // There are no expectations, and no two replicas ever had the same updates, apart from none at
+  // all, so nothing was tested.
   | nothing_compared
+  // One of the expectations never answered for a replica that had an update.
+  | nothing_judged
   // The step at this position in a history that was given to `replay` can't happen.
   | impossible_step(Size, Refusal)
 
@@ -42,8 +51,11 @@ Problem<Edit: Shown, View: Shown> is Shown {
   fn text(self) -> Text {
     match self {
       :diverged(found) => "{found}"
+      :broken_rule(found, _) => "{found}"
       :nothing_compared =>
         "Nothing was compared, since no two replicas came to hold the same updates."
+      :nothing_judged =>
+        "Nothing was judged, since an expectation never answered for a replica that had an update."
       :impossible_step(position, refusal) => "Step {position} can't happen: {refusal.explanation}."
     }
   }
@@ -99,46 +111,77 @@ pub fn applying<State: Copy + Owned, Edit: Copy + Owned + Equal + Shown, Update:
   }
 }
 
-// Looks for a history that these conditions allow, in which two replicas disagree, and fails with
-// the smallest one that it can find.
+// Returns this type with one more rule, which `accepts` the views that a replica may show. If a
+// view breaks several rules, the one that was added first is reported.
+pub fn Subject.with_rule(
+  take self,
+  take name: Text,
+  take accepts: fn(View) -> Bool,
+) -> Subject<State, Edit, Message, View> {
+  var subject = take self
+  subject.behavior.expectations.rules.push(Rule { name, accepts })
+  subject
+}
+
+// Looks for a history that these conditions allow, in which a replica fails an expectation or two
+// disagree, and fails with the smallest one that it can find.
 pub fn Subject.check(self, delivery: Delivery, options: Options = Options {}) -> ignorable Agreement
     fails Problem<Edit, View> uses nothing {
   // Success means that no two replicas ever disagreed, in as many histories as were asked for.
-  claim if succeeds { run.always_agreed() and result.comparisons > 0 }
+  claim if succeeds { run.always_agreed() and @has_tested(result) }
   claim if succeeds {
     Growth.explore.calls.size == result.histories == options.histories
   }
 
   claim if fails :diverged(found) { found.timeline.delivery == delivery }
 
-  comparisons = Search { behavior: @behavior, delivery, options }.run() catch found {
+  coverage = Search { behavior: @behavior, delivery, options }.run() catch found {
     fail problem(found)
   }
 
-  if comparisons == 0 { fail :nothing_compared }
-  Agreement { histories: options.histories, comparisons }
+  @agreement(options.histories, coverage)
 }
 
-// Plays one history, such as one that used to diverge, and compares the replicas after each step.
+// Plays one history, such as one that used to fail, and judges and compares the replicas at its
+// start and after each step.
 pub fn Subject.replay(self, delivery: Delivery, recorded: History<Edit>) -> ignorable Agreement
     fails Problem<Edit, View> uses nothing {
-  claim if succeeds { run.always_agreed() and result.comparisons > 0 }
+  claim if succeeds { run.always_agreed() and @has_tested(result) }
   claim if succeeds {
     Run.play.calls.size == recorded.steps.size and Run.play never failed
   }
 
   claim if fails :diverged(found) { found.timeline.delivery == delivery }
 
-  var played = Run.new(@behavior, delivery, recorded.replicas), comparisons = 0
+  var played = Run.new(@behavior, delivery, recorded.replicas), coverage = Coverage {}
   if finding.of(played) is some(found) { fail problem(found) }
   for position, step in recorded.steps {
     played.play(step) catch refusal { fail :impossible_step(position, refusal) }
     if finding.of(played) is some(found) { fail problem(found) }
-    comparisons += played.comparisons()
+    coverage.add(played.coverage())
   }
 
-  if comparisons == 0 { fail :nothing_compared }
-  Agreement { histories: 1, comparisons }
+  @agreement(1, coverage)
+}
+
+spec fn Subject.has_tested(self, agreement: Agreement) -> Bool {
+  if @behavior.expectations.is_empty() {
+    agreement.comparisons > 0
+  } else {
+    agreement.judgments > 0
+  }
+}
+
+// Returns the result of histories that showed no problem, or fails if they tested too little.
+fn Subject.agreement(self, histories: Int, coverage: Coverage) -> Agreement
+    fails Problem<Edit, View> {
+  if @behavior.expectations.is_empty() {
+    if coverage.comparisons == 0 { fail :nothing_compared }
+  } else if coverage.judgments == 0 {
+    fail :nothing_judged
+  }
+
+  Agreement { histories, comparisons: coverage.comparisons, judgments: coverage.judgments }
 }
 
 fn problem<Edit: Copy + Owned, View: Copy + Owned>(
@@ -146,6 +189,9 @@ fn problem<Edit: Copy + Owned, View: Copy + Owned>(
 ) -> Problem<Edit, View> {
   match take found {
     :diverged(report) => :diverged(report)
+    :mistaken(report) => match report.reason {
+      :breaks(name) => :broken_rule(report, name)
+    }
   }
 }
 

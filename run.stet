@@ -1,5 +1,6 @@
-// Plays steps on replicas of the user's type, and compares what they show.
+// Plays steps on replicas of the user's type, and judges and compares what they show.
 
+import ./expectations { Expectations, Reason }
 import ./history { Step }
 import ./lemmas
 import ./rules
@@ -17,6 +18,15 @@ internal data Behavior<State, Edit, Message, View> {
   perform: fn(edit State, Edit) -> Message,
   receive: fn(edit State, Message) -> Message?,
   view: fn(State) -> View,
+  expectations: Expectations<Edit, View> = Expectations {},
+}
+
+// How much has been tested. Nothing is counted for a replica that has no updates.
+internal data Coverage { comparisons: Size = 0, judgments: Size = 0 }
+
+internal fn Coverage.add(edit self, more: Coverage) {
+  @comparisons += more.comparisons
+  @judgments += more.judgments
 }
 
 internal type Run<State: Copy + Owned, Edit: Copy + Owned + Equal, Message: Copy + Owned, View: Copy + Owned + Equal> {
@@ -161,9 +171,37 @@ fn Run.latest(self) -> Replica { @timeline.events.last()?.replica else 0 }
 // Returns the replicas that the latest step's can be compared with.
 fn Run.peers(self) -> List<Replica> { @timeline.peers(@latest()) }
 
-// Returns how many comparisons the latest step counts for. Agreeing on no updates counts for none.
-internal fn Run.comparisons(self) -> Size {
-  if @timeline.has_updates(@latest()) { @peers().size } else { 0 }
+// Returns what the latest step counts for.
+internal fn Run.coverage(self) -> Coverage {
+  if not @timeline.has_updates(@latest()) { return Coverage {} }
+  Coverage {
+    comparisons: @peers().size,
+    judgments: if @behavior.expectations.is_empty() { 0 } else { 1 },
+  }
+}
+
+// Returns the replicas that are judged at this point: all at the start, and then the latest step's.
+fn Run.judged(self) -> List<Replica> {
+  if @steps.is_empty() {
+    List.filled_by(@views.size, replica => Replica(replica))
+  } else {
+    [@latest()]
+  }
+}
+
+// Returns one of those whose view is rejected, and why. It's the lowest that fails the first
+// expectation that any of them fails.
+internal fn Run.rejection(self) -> (Replica, Reason<View>)? {
+  if @behavior.expectations.is_empty() { return none }
+
+  judged = @judged()
+  for rule in @behavior.expectations.rules {
+    for replica in judged {
+      if not rule.accepts(@views[replica]) { return (replica, :breaks(rule.name)) }
+    }
+  }
+
+  none
 }
 
 // Returns two replicas that have the same updates and show different things, the lower first. Call

@@ -5,7 +5,7 @@ import ./finding { Finding }
 import ./growth { Growth }
 import ./history { ReplicaCount }
 import ./reduction { Reduction }
-import ./run { Behavior, Run, always_agreed }
+import ./run { Behavior, Coverage, Run, always_agreed }
 import ./timeline { Delivery }
 
 pub type Count = Size where it >= 1
@@ -27,22 +27,23 @@ internal data Search<State: Copy + Owned, Edit: Copy + Owned + Equal, Message: C
   options: Options,
 }
 
-// Returns how many comparisons were made, if every one agreed.
-internal fn Search.run(self) -> Int fails Finding<Edit, View> {
-  claim if succeeds { always_agreed() and result >= 0 }
+// Returns how much was tested, if no problem was found.
+internal fn Search.run(self) -> Coverage fails Finding<Edit, View> {
+  claim if succeeds { always_agreed() }
   claim if succeeds { Growth.explore.calls.size == @options.histories }
   claim if fails found { found.timeline().delivery == @delivery }
 
-  var comparisons = 0
+  var coverage = Coverage {}
   for index in 0..@options.histories {
-    comparisons += @explore(index, @options.edits) catch found { fail @smallest(found) }
+    more = @explore(index, @options.edits) catch found { fail @smallest(found) }
+    coverage.add(more)
   }
 
-  comparisons
+  coverage
 }
 
 // Removing steps can get stuck, as when an edit names a position or an id that the removal changes.
-// So this searches again, among histories with no more edits, and reduces all that diverge.
+// So this searches again, among histories with no more edits, and reduces all that fail.
 fn Search.smallest(self, take first: Finding<Edit, View>) -> Finding<Edit, View> {
   claim if first.timeline().delivery == @delivery { result.timeline().delivery == @delivery }
 
@@ -65,9 +66,9 @@ fn Search.reduced(self, take found: Finding<Edit, View>) -> Finding<Edit, View> 
 }
 
 // The histories grow with their index. The last has `most_edits` edits, and all of the replicas.
-fn Search.explore(self, index: Size, most_edits: Size) -> Int fails Finding<Edit, View> {
+fn Search.explore(self, index: Size, most_edits: Size) -> Coverage fails Finding<Edit, View> {
   require index < @options.histories
-  claim if succeeds { always_agreed() and result >= 0 }
+  claim if succeeds { always_agreed() }
   claim if fails found { found.timeline().delivery == @delivery }
   claim Growth.explore.calls.size == 1
   claim before Run.new(_, delivery, replicas) {
@@ -85,5 +86,5 @@ fn Search.explore(self, index: Size, most_edits: Size) -> Int fails Finding<Edit
   replicas = if is_last { @options.replicas } else { rng.between(2, @options.replicas) }
   var growth = Growth.new(Run.new(@behavior, @delivery, replicas), rng)
   growth.explore(edits, @options.orders)
-  growth.comparisons
+  growth.coverage
 }

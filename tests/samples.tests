@@ -20,6 +20,16 @@ pub fn summed_totals() -> Subject<Int, Int, Int, Int> {
 // The same mistake, in a wallet that starts with a balance, and so can count that again too.
 pub fn wallet() -> Subject<Int, Int, Int, Int> { replicas.merging(ten, one, add, add, itself) }
 
+// A counter that sends amounts, and only ever adds 1.
+pub fn ones() -> Subject<Int, Int, Int, Int> {
+  replicas.applying(zero, one, add_and_send, add, itself)
+}
+
+// A stock count. A replica only sells what it has, but two may sell the same thing.
+pub fn stock() -> Subject<Int, Int, Int, Int> {
+  replicas.applying(zero, buy_or_sell, add_and_send, add, itself)
+}
+
 // A register in which the latest write to arrive wins.
 pub fn last_to_arrive() -> Subject<Int, Int, Int, Int> {
   replicas.applying(zero, one_or_two, set_and_send, set, itself)
@@ -39,6 +49,10 @@ fn itself(value: Int) -> Int { value }
 fn add(edit total: Int, amount: Int) { total += amount }
 fn set(edit value: Int, written: Int) { value = written }
 fn keep_larger(edit total: Int, other: Int) { total = max(total, other) }
+
+fn buy_or_sell(count: Int) -> List<Int> {
+  if count > 0 { [1, -1] } else { [1] }
+}
 
 fn add_and_send(edit total: Int, amount: Int) -> Int {
   total += amount
