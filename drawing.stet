@@ -37,6 +37,11 @@ internal fn draw_mistake<Edit: Shown, View: Shown>(found: Mistake<Edit, View>) -
 
   shows = "  {replica} shows {one_line("{found.view}")}"
   heading: List<Text> = match found.reason {
+    :should_show(expected) => [
+      "{replica} has {held}, and shows the wrong thing.",
+      shows,
+      "  {replica} should show {one_line("{expected}")}",
+    ]
     :breaks(name) => ["{replica} has {held}, and breaks the rule {quote(name)}.", shows]
   }
 

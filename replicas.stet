@@ -22,6 +22,8 @@ pub type Count = search.Count
 pub type Options = search.Options
 pub type Step<Edit> = history.Step<Edit>
 pub type History<Edit> = history.History<Edit>
+pub type Update<Edit> = expectations.Update<Edit>
+pub type UpdateId = expectations.UpdateId
 pub type Divergence<Edit, View> = divergence.Divergence<Edit, View>
 pub type Mistake<Edit, View> = mistake.Mistake<Edit, View>
 
@@ -37,6 +39,8 @@ pub data Agreement { histories: Int, comparisons: Int, judgments: Int = 0 }
 
 pub type Problem<Edit, View> =
   | diverged(Divergence<Edit, View>)
+  // A replica didn't show this view, which was expected of it.
+  | wrong_view(Mistake<Edit, View>, View)
   // A replica's view broke the rule with this name.
   | broken_rule(Mistake<Edit, View>, Text)
   // There are no expectations, and no two replicas ever had the same updates, apart from none at
@@ -51,7 +55,7 @@ Problem<Edit: Shown, View: Shown> is Shown {
   fn text(self) -> Text {
     match self {
       :diverged(found) => "{found}"
-      :broken_rule(found, _) => "{found}"
+      :wrong_view(found, _) | :broken_rule(found, _) => "{found}"
       :nothing_compared =>
         "Nothing was compared, since no two replicas came to hold the same updates."
       :nothing_judged =>
@@ -91,13 +95,13 @@ pub fn merging<State: Copy + Owned, Edit: Copy + Owned + Equal + Shown, View: Co
 // `start`, `edits` and `view` are as for `merging`.
 // - `perform` makes an edit on this replica, and returns the update that the others will get.
 // - `apply` takes in another replica's update. It's never given this replica's own.
-pub fn applying<State: Copy + Owned, Edit: Copy + Owned + Equal + Shown, Update: Copy + Owned, View: Copy + Owned + Equal + Shown>(
+pub fn applying<State: Copy + Owned, Edit: Copy + Owned + Equal + Shown, Message: Copy + Owned, View: Copy + Owned + Equal + Shown>(
   take start: fn(Replica) -> State,
   take edits: fn(State) -> List<Edit>,
-  take perform: fn(edit State, Edit) -> Update,
-  take apply: fn(edit State, Update),
+  take perform: fn(edit State, Edit) -> Message,
+  take apply: fn(edit State, Message),
   take view: fn(State) -> View,
-) -> Subject<State, Edit, Update, View> {
+) -> Subject<State, Edit, Message, View> {
   Subject {
     behavior: Behavior {
       payload: :updates,
@@ -109,6 +113,20 @@ pub fn applying<State: Copy + Owned, Edit: Copy + Owned + Equal + Shown, Update:
       view,
     },
   }
+}
+
+// Returns this type with an expected view. That's given the updates that a replica has, each once
+// and in the order that they were made, and returns what it should show, or none if it has no
+// opinion.
+pub fn Subject.with_expected_view(
+  take self,
+  take expected: fn([Update<Edit>]) -> View?,
+) -> Subject<State, Edit, Message, View> {
+  require @behavior.expectations.view is none, "a type has only one expected view"
+
+  var subject = take self
+  subject.behavior.expectations.view = expected
+  subject
 }
 
 // Returns this type with one more rule, which `accepts` the views that a replica may show. If a
@@ -177,7 +195,8 @@ fn Subject.agreement(self, histories: Int, coverage: Coverage) -> Agreement
     fails Problem<Edit, View> {
   if @behavior.expectations.is_empty() {
     if coverage.comparisons == 0 { fail :nothing_compared }
-  } else if coverage.judgments == 0 {
+  } else if coverage.judgments == 0
+      or (@behavior.expectations.view is not none and coverage.opinions == 0) {
     fail :nothing_judged
   }
 
@@ -190,13 +209,14 @@ fn problem<Edit: Copy + Owned, View: Copy + Owned>(
   match take found {
     :diverged(report) => :diverged(report)
     :mistaken(report) => match report.reason {
+      :should_show(expected) => :wrong_view(report, expected)
       :breaks(name) => :broken_rule(report, name)
     }
   }
 }
 
 fn send_state<State: Copy + Owned>(state: State) -> State? { state }
-fn send_nothing<State, Update: Owned>(_state: State) -> Update? { none }
+fn send_nothing<State, Message: Owned>(_state: State) -> Message? { none }
 
 fn perform_and_send<State: Copy + Owned, Edit>(
   edit state: State,
@@ -216,11 +236,11 @@ fn merge_and_send<State: Copy + Owned>(
   state
 }
 
-fn apply_and_send_nothing<State, Update: Owned>(
+fn apply_and_send_nothing<State, Message: Owned>(
   edit state: State,
-  update: Update,
-  apply: fn(edit State, Update),
-) -> Update? {
+  update: Message,
+  apply: fn(edit State, Message),
+) -> Message? {
   apply(edit state, update)
   none
 }

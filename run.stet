@@ -1,6 +1,6 @@
 // Plays steps on replicas of the user's type, and judges and compares what they show.
 
-import ./expectations { Expectations, Reason }
+import ./expectations { Expectations, Reason, Update }
 import ./history { Step }
 import ./lemmas
 import ./rules
@@ -22,11 +22,17 @@ internal data Behavior<State, Edit, Message, View> {
 }
 
 // How much has been tested. Nothing is counted for a replica that has no updates.
-internal data Coverage { comparisons: Size = 0, judgments: Size = 0 }
+internal data Coverage {
+  comparisons: Size = 0,
+  judgments: Size = 0,
+  // The judgments in which the expected view had an opinion.
+  opinions: Size = 0,
+}
 
 internal fn Coverage.add(edit self, more: Coverage) {
   @comparisons += more.comparisons
   @judgments += more.judgments
+  @opinions += more.opinions
 }
 
 internal type Run<State: Copy + Owned, Edit: Copy + Owned + Equal, Message: Copy + Owned, View: Copy + Owned + Equal> {
@@ -39,6 +45,10 @@ internal type Run<State: Copy + Owned, Edit: Copy + Owned + Equal, Message: Copy
   pub readonly steps: List<Step<Edit>> = [],
   sent: List<Message?> = [],
   pub readonly shown: List<View> = [],
+  // These are only kept if there's an expected view: the update that each step made, if any, and
+  // what the replicas that are judged at this point should show.
+  made: List<Update<Edit>?> = [],
+  expected: View? = none,
 }
   // The timeline has vouched for every step.
   claim @steps.size == @timeline.events.size
@@ -99,7 +109,14 @@ internal fn Run.new(
 
   states = List.filled_by(replicas, replica => behavior.start(replica))
   views = states.map(state => behavior.view(state))
-  run = Run { behavior, timeline: Timeline(behavior.payload, delivery, replicas), states, views }
+  timeline = Timeline(behavior.payload, delivery, replicas)
+  expected = if behavior.expectations.view is some(expected_view) {
+    expected_view([])
+  } else {
+    none
+  }
+
+  run = Run { behavior, timeline, states, views, expected }
   reach(proof_only(run.agrees()))
   run
 }
@@ -160,9 +177,36 @@ internal fn Run.play(edit self, step: Step<Edit>) fails Refusal {
   @steps.push(step)
   @sent.push(sent)
   @shown.push(view)
+  if @behavior.expectations.view is some(expected_view) {
+    @expected = expected_view(list_updates(edit @made, step, @timeline.updates(event.replica)))
+  }
 
   proof lemmas.others_keep_their_updates(@timeline.payload, (old self).timeline.events, event)
   reach(proof_only(@agrees()))
+}
+
+// Adds a step to `made`, and returns the updates that its replica now has, given their positions.
+fn list_updates<Edit: Copy + Owned>(
+  edit made: List<Update<Edit>?>,
+  step: Step<Edit>,
+  held: [Size],
+) -> List<Update<Edit>> {
+  var updates = List<Update<Edit>>()
+  for at in held {
+    if at < made.size {
+      updates.push(made[at] else panic("an update is made by an edit"))
+    }
+  }
+
+  if step is :makes(author, change) {
+    update = expectations.next_update(author, change, updates)
+    made.push(update)
+    updates.push(update)
+  } else {
+    made.push(none)
+  }
+
+  updates
 }
 
 // Returns the replica of the latest step. Only its view can have changed since the step before.
@@ -174,9 +218,11 @@ fn Run.peers(self) -> List<Replica> { @timeline.peers(@latest()) }
 // Returns what the latest step counts for.
 internal fn Run.coverage(self) -> Coverage {
   if not @timeline.has_updates(@latest()) { return Coverage {} }
+  opinions: Size = if @expected is none { 0 } else { 1 }
   Coverage {
     comparisons: @peers().size,
-    judgments: if @behavior.expectations.is_empty() { 0 } else { 1 },
+    judgments: if @behavior.expectations.rules.is_empty() { opinions } else { 1 },
+    opinions,
   }
 }
 
@@ -190,11 +236,17 @@ fn Run.judged(self) -> List<Replica> {
 }
 
 // Returns one of those whose view is rejected, and why. It's the lowest that fails the first
-// expectation that any of them fails.
+// expectation that any of them fails: the expected view, and then each rule.
 internal fn Run.rejection(self) -> (Replica, Reason<View>)? {
   if @behavior.expectations.is_empty() { return none }
 
   judged = @judged()
+  if @expected is some(expected) {
+    for replica in judged {
+      if @views[replica] != expected { return (replica, :should_show(expected)) }
+    }
+  }
+
   for rule in @behavior.expectations.rules {
     for replica in judged {
       if not rule.accepts(@views[replica]) { return (replica, :breaks(rule.name)) }

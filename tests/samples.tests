@@ -12,6 +12,11 @@ pub fn larger_total() -> Subject<Int, Int, Int, Int> {
   replicas.merging(zero, one_or_two, add, keep_larger, itself)
 }
 
+// The same, but it only ever adds 1.
+pub fn larger_total_of_ones() -> Subject<Int, Int, Int, Int> {
+  replicas.merging(zero, one, add, keep_larger, itself)
+}
+
 // A counter that merges by adding totals, and so counts an update again when it comes back.
 pub fn summed_totals() -> Subject<Int, Int, Int, Int> {
   replicas.merging(zero, one_or_two, add, add, itself)
