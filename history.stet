@@ -2,7 +2,9 @@
 
 import ./timeline { Event, Replica, Source }
 
-// It takes two to disagree.
+pub type Count = Size where it >= 1
+
+// It takes two to disagree, so a search needs that many. One can be wrong alone.
 pub type ReplicaCount = Size where it >= 2
 
 pub type Step<Edit> =
@@ -15,7 +17,7 @@ pub type Step<Edit> =
   | receives_first_state(Replica, Replica)
 
 // The replicas are numbered from 0 to `replicas - 1`. Steps count from 0 too.
-pub data History<Edit> { replicas: ReplicaCount, steps: List<Step<Edit>> }
+pub data History<Edit> { replicas: Count, steps: List<Step<Edit>> }
 
 internal fn Step.event(self) -> Event {
   claim if self is :makes(replica, _) { result.replica == replica and result.source is none }

@@ -158,7 +158,7 @@ fn Reduction.play(
 
   // With no steps, all that's left to find is a problem at the start.
   highest = lanes.max() else @best.lanes().max() else panic("a problem is about some replica")
-  replicas = max(2, 1 + highest)
+  replicas = 1 + highest
   var run = Run.new(@behavior, @best.timeline().delivery, replicas)
   if finding.of(run) is some(found) { return found }
 

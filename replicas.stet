@@ -18,7 +18,7 @@ pub type Order = timeline.Order
 pub type Repeats = timeline.Repeats
 pub type Refusal = timeline.Refusal
 pub type ReplicaCount = history.ReplicaCount
-pub type Count = search.Count
+pub type Count = history.Count
 pub type Options = search.Options
 pub type Step<Edit> = history.Step<Edit>
 pub type History<Edit> = history.History<Edit>

@@ -3,12 +3,10 @@
 import random
 import ./finding { Finding }
 import ./growth { Growth }
-import ./history { ReplicaCount }
+import ./history { Count, ReplicaCount }
 import ./reduction { Reduction }
 import ./run { Behavior, Coverage, Run, always_agreed }
 import ./timeline { Delivery }
-
-pub type Count = Size where it >= 1
 
 // How hard to look.
 pub data Options {
