@@ -1,6 +1,9 @@
 import random
+import ./expectations { Expectations }
 import ./history { History }
 import ./run { Behavior }
+import ./tests/expecting
+import ./tests/judging
 import ./tests/model
 import ./tests/playing
 import ./tests/samples
@@ -230,4 +233,45 @@ test "growth counts every comparison" (payload: Payload, delivery: Delivery, see
   growth.explore(3, 1)
   expect growth.coverage.comparisons
     == playing.comparisons(payload, History { replicas: 4, steps: growth.run.steps })
+}
+
+test "growth stops at the first view that's rejected, unless a disagreement comes sooner" (
+  delivery: Delivery,
+  seed: Int,
+) {
+  behavior = expecting.random_subject(seed).behavior
+  var growth = growing(behavior, delivery, seed)
+  for orders in 1..=2 {
+    var blind =
+      growing(Behavior { ..behavior, view: blank, expectations: Expectations {} }, delivery, seed)
+    blind.explore(3, orders)
+    whole = History { replicas: 4, steps: blind.run.steps }
+    rejected = judging.first_rejected(behavior, whole)?.steps
+    if [rejected, playing.steps_to_disagree(behavior, whole)].filter_map(count => count).min()
+        is some(count) {
+      expect growth.explore(3, 2) fails found
+        and found.history().steps == whole.steps[..count]
+        and (found is :mistaken(_)) == (rejected == count)
+      return
+    }
+  }
+
+  expect growth.explore(3, 2) succeeds
+}
+
+test "expectations that hold leave the history as it was, and every judgment is counted" (
+  order: Order,
+  seed: Int,
+) {
+  delivery = Delivery { order, repeats: :no_repeats }
+  subject = samples.counter()
+    .with_expected_view(expecting.sum_of_some(_, 2))
+    .with_rule("never negative", expecting.at_least(_, 0))
+  var plain = growing(samples.counter().behavior, delivery, seed)
+  var judged = growing(subject.behavior, delivery, seed)
+  plain.explore(5, 1)
+  judged.explore(5, 1)
+  expect judged.run.steps == plain.run.steps
+  expect (judged.coverage.judgments, judged.coverage.opinions)
+    == judging.steps_and_opinions(subject.behavior, History { replicas: 4, steps: plain.run.steps })
 }

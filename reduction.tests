@@ -1,6 +1,9 @@
+import random
+import ./growth { Growth }
 import ./history { History }
 import ./replicas { Subject }
 import ./tests/counts { Counts }
+import ./tests/expecting
 import ./tests/histories
 import ./tests/lists
 import ./tests/registers
@@ -269,5 +272,25 @@ test "a history is fully reduced, whichever pairs of states a merge is wrong for
   delivery = each(strict, Delivery { order: :any_order, repeats: :any_time })
   for seed in 0..2000 {
     expect_a_full_reduction(counts.counter(counts.are_unlucky(_, _, seed)), delivery, seed)
+  }
+}
+
+test "no further removal keeps a problem of any kind in a reduced history" (
+  delivery: Delivery,
+  seed: Int,
+) {
+  subject = expecting.random_subject(seed)
+  var growth = Growth.new(Run.new(subject.behavior, delivery, 4), random.new(seed))
+  growth.explore(8, 2) catch found {
+    var reduction = Reduction.new(subject.behavior, found)
+    reduction.run()
+    expect reduction.best.bulk() <= found.bulk()
+
+    small = reduction.best.history()
+    for cut in 0..small.steps.size {
+      subject.replay(delivery, without(small, cut)) catch problem {
+        expect problem is :nothing_judged | :impossible_step(_, _)
+      }
+    }
   }
 }
