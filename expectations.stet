@@ -18,16 +18,6 @@ pub data Update<Edit> {
 
 pub fn Update.id(self) -> UpdateId { UpdateId { author: @author, number: @number } }
 
-// Returns the update that `author` makes next, given those that it has, which include its own.
-internal fn next_update<Edit: Owned>(
-  author: Replica,
-  take change: Edit,
-  had: [Update<Edit>],
-) -> Update<Edit> {
-  number = 1 + had.count(update => update.author == author)
-  Update { author, number, change, had: Frozen.of(had.map(update => update.id())) }
-}
-
 internal data Rule<View> { name: Text, accepts: fn(View) -> Bool }
 
 // Why a view is rejected.

@@ -156,6 +156,7 @@ internal fn Run.play(edit self, step: Step<Edit>) fails Refusal {
   event = step.event()
   if @timeline.refusal(event) is some(refusal) { fail refusal }
   if step is :makes(replica, change) and not @offered(replica).has(change) { fail :not_offered }
+  update = @next_update(step)
   @timeline.record(event)
 
   edit state = @states[event.replica]
@@ -178,35 +179,25 @@ internal fn Run.play(edit self, step: Step<Edit>) fails Refusal {
   @sent.push(sent)
   @shown.push(view)
   if @behavior.expectations.view is some(expected_view) {
-    @expected = expected_view(list_updates(edit @made, step, @timeline.updates(event.replica)))
+    @made.push(update)
+    @expected = expected_view(@updates(event.replica))
   }
 
   proof lemmas.others_keep_their_updates(@timeline.payload, (old self).timeline.events, event)
   reach(proof_only(@agrees()))
 }
 
-// Adds a step to `made`, and returns the updates that its replica now has, given their positions.
-fn list_updates<Edit: Copy + Owned>(
-  edit made: List<Update<Edit>?>,
-  step: Step<Edit>,
-  held: [Size],
-) -> List<Update<Edit>> {
-  var updates = List<Update<Edit>>()
-  for at in held {
-    if at < made.size {
-      updates.push(made[at] else panic("an update is made by an edit"))
-    }
-  }
+// Returns the list that the expected view is given for a replica.
+fn Run.updates(self, replica: Replica) -> List<Update<Edit>> {
+  @timeline.updates(replica).map(at => @made[at] else panic("an update is made by an edit"))
+}
 
-  if step is :makes(author, change) {
-    update = expectations.next_update(author, change, updates)
-    made.push(update)
-    updates.push(update)
-  } else {
-    made.push(none)
-  }
-
-  updates
+// Returns the update that a step is about to make, if there's an expected view to give it to.
+fn Run.next_update(self, step: Step<Edit>) -> Update<Edit>? {
+  if @behavior.expectations.view is none { return none }
+  :makes(author, change) = step else return none
+  had = @updates(author).map(update => update.id())
+  Update { author, number: 1 + had.count(id => id.author == author), change, had: Frozen.of(had) }
 }
 
 // Returns the replica of the latest step. Only its view can have changed since the step before.
