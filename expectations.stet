@@ -23,9 +23,57 @@ internal data Rule<View> { name: Text, accepts: fn(View) -> Bool }
 // Why a view is rejected.
 internal type Reason<View> = should_show(View) | breaks(Text)
 
+internal data Rejection<View> { replica: Replica, view: View, reason: Reason<View> }
+
 internal data Expectations<Edit, View> {
   view: (fn([Update<Edit>]) -> View?)? = none,
   rules: List<Rule<View>> = [],
 }
 
 internal fn Expectations.is_empty(self) -> Bool { @view is none and @rules.is_empty() }
+
+// Whether a view is the `expected` one, if there is one, and keeps every rule.
+internal spec fn Expectations.accept<Edit, View: Equal>(self, expected: View?, view: View) -> Bool {
+  (if expected is some(right) { view == right }) and every rule in @rules { rule.accepts(view) }
+}
+
+// Whether this is really a reason to reject a view.
+internal spec fn Expectations.reject<Edit, View: Equal>(
+  self,
+  expected: View?,
+  view: View,
+  reason: Reason<View>,
+) -> Bool {
+  match reason {
+    :should_show(right) => expected is some(given) and identical(given, right) and view != right
+    :breaks(name) => any rule in @rules { rule.name == name and not rule.accepts(view) }
+  }
+}
+
+// Judges the views of the replicas from `first` on, of which the same is `expected`. A wrong view
+// comes first, and then each rule in turn. Of the replicas that fail it, the lowest is returned.
+internal fn Expectations.judge<Edit, View: Copy + Owned + Equal>(
+  self,
+  expected: View?,
+  views: [View],
+  first: Replica,
+) -> Rejection<View>? {
+  claim (result is none) == every view in views { @accept(expected, view) }
+  claim if result is some(found) {
+    first <= found.replica < first + views.size
+      and identical(found.view, views[found.replica - first])
+      and @reject(expected, found.view, found.reason)
+  }
+
+  if expected is some(right) and views.find_where(view => view != right) is some(at) {
+    return Rejection { replica: first + at, view: views[at], reason: :should_show(right) }
+  }
+
+  for rule in @rules {
+    if views.find_where(view => not rule.accepts(view)) is some(at) {
+      return Rejection { replica: first + at, view: views[at], reason: :breaks(rule.name) }
+    }
+  }
+
+  none
+}

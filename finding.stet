@@ -13,7 +13,7 @@ internal type Finding<Edit, View> = diverged(Divergence<Edit, View>) | mistaken(
 internal fn of<State: Copy + Owned, Edit: Copy + Owned + Equal, Message: Copy + Owned, View: Copy + Owned + Equal>(
   run: Run<State, Edit, Message, View>,
 ) -> Finding<Edit, View>? {
-  claim if run.others_agree() { (result is none) == run.agrees() }
+  claim if run.others_agree() { (result is none) == run.is_sound() }
   claim if result is some(found) { found.timeline().delivery == run.timeline.delivery }
 
   if mistake.of(run) is some(found) { return :mistaken(found) }

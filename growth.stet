@@ -3,7 +3,7 @@
 import random { Rng }
 import ./finding { Finding }
 import ./history { Step }
-import ./run { Coverage, Run, always_agreed }
+import ./run { Coverage, Run, always_sound }
 import ./timeline { Replica, Source }
 
 // How the replicas behave in one history. These are drawn afresh for each, since some bugs need a
@@ -49,8 +49,8 @@ internal fn Growth.new(
 // all of them. From there, it delivers everything else `orders` times over, each time in a random
 // order.
 internal fn Growth.explore(edit self, edits: Size, orders: Size) fails Finding<Edit, View> {
-  claim if succeeds and (old @run).others_agree() { (old @run).agrees() }
-  claim if succeeds and (old @run).others_agree() { always_agreed() }
+  claim if succeeds and (old @run).others_agree() { (old @run).is_sound() }
+  claim if succeeds and (old @run).others_agree() { always_sound() }
   claim if succeeds { Growth.deliver_everything.calls.size == orders }
   claim if fails found { found.timeline().delivery == @run.timeline.delivery }
 
@@ -58,7 +58,7 @@ internal fn Growth.explore(edit self, edits: Size, orders: Size) fails Finding<E
   outage_length = @none_some_or_all(edits)
   outage_start = @none_some_or_all(edits - outage_length)
   for turn in 0..edits {
-    invariant if (old @run).others_agree() { @run.agrees() and always_agreed() }
+    invariant if (old @run).others_agree() { @run.is_sound() and always_sound() }
 
     @is_in_outage = outage_start <= turn < outage_start + outage_length
     for _ in 0..@rng.between(0, @habits.news) { _ = @deliver_news(@next_replica()) }
@@ -97,7 +97,7 @@ fn Growth.pick_message(edit self, replica: Replica, sources: [Source]) -> Source
 
 // Makes an edit, unless no replica has one to offer.
 fn Growth.make_edit(edit self) fails Finding<Edit, View> {
-  claim if succeeds and (old @run).agrees() { @run.agrees() and always_agreed() }
+  claim if succeeds and (old @run).is_sound() { @run.is_sound() and always_sound() }
   claim if fails found { found.timeline().delivery == @run.timeline.delivery }
 
   first = @next_replica()
@@ -113,7 +113,7 @@ fn Growth.make_edit(edit self) fails Finding<Edit, View> {
 
 // Returns false if no news can reach the replica. Outside an outage, it then has every update.
 fn Growth.deliver_news(edit self, replica: Replica) -> Bool fails Finding<Edit, View> {
-  claim if succeeds and (old @run).agrees() { @run.agrees() and always_agreed() }
+  claim if succeeds and (old @run).is_sound() { @run.is_sound() and always_sound() }
   claim if fails found { found.timeline().delivery == @run.timeline.delivery }
 
   source = @pick_message(replica, @run.timeline.news(replica)) else return false
@@ -123,7 +123,7 @@ fn Growth.deliver_news(edit self, replica: Replica) -> Bool fails Finding<Edit, 
 }
 
 fn Growth.deliver_old_news(edit self) fails Finding<Edit, View> {
-  claim if succeeds and (old @run).agrees() { @run.agrees() and always_agreed() }
+  claim if succeeds and (old @run).is_sound() { @run.is_sound() and always_sound() }
   claim if fails found { found.timeline().delivery == @run.timeline.delivery }
 
   for _ in 0..@rng.between(0, @habits.old_news) {
@@ -135,7 +135,7 @@ fn Growth.deliver_old_news(edit self) fails Finding<Edit, View> {
 }
 
 fn Growth.deliver_everything(edit self) fails Finding<Edit, View> {
-  claim if succeeds and (old @run).agrees() { @run.agrees() and always_agreed() }
+  claim if succeeds and (old @run).is_sound() { @run.is_sound() and always_sound() }
   claim if fails found { found.timeline().delivery == @run.timeline.delivery }
 
   var behind = List.filled_by(@run.timeline.replicas(), replica => Replica(replica))
@@ -146,7 +146,7 @@ fn Growth.deliver_everything(edit self) fails Finding<Edit, View> {
 }
 
 fn Growth.play(edit self, step: Step<Edit>) fails Finding<Edit, View> {
-  claim if succeeds and (old @run).agrees() { @run.agrees() and always_agreed() }
+  claim if succeeds and (old @run).is_sound() { @run.is_sound() and always_sound() }
   claim if fails found { found.timeline().delivery == @run.timeline.delivery }
 
   @run.play(step) catch refusal {

@@ -4,6 +4,7 @@ import ./concurrency
 import ./drawing
 import ./expectations { Reason }
 import ./history { History }
+import ./rules
 import ./run { Run }
 import ./timeline { Replica, Timeline }
 
@@ -17,6 +18,11 @@ pub type Mistake<Edit, View> {
   internal readonly reason: Reason<View>,
   internal readonly timeline: Timeline,
 }
+  // The history is the timeline's, so its conditions allow it.
+  claim @history.steps.size == @timeline.events.size
+  claim every at, step in @history.steps { step.event() == @timeline.events[at] }
+
+  claim if @reason is :should_show(expected) { @view != expected }
 
 pub Mistake<Edit: Shown, View: Shown> is Shown {
   fn text(self) -> Text { drawing.draw_mistake(self) }
@@ -27,13 +33,24 @@ pub Mistake<Edit: Shown, View: Shown> is Shown {
 internal fn of<State: Copy + Owned, Edit: Copy + Owned + Equal, Message: Copy + Owned, View: Copy + Owned + Equal>(
   run: Run<State, Edit, Message, View>,
 ) -> Mistake<Edit, View>? {
-  (replica, reason) = try run.rejection()
+  claim (result is none) == (run.rejection is none)
+  claim if result is some(found) { found.timeline.delivery == run.timeline.delivery }
+  claim if result is some(found) {
+    identical(found.history.steps, run.steps)
+      and identical(found.shown, run.shown)
+      and run.rejection is some(rejection)
+      and found.replica == rejection.replica
+      and identical(found.view, rejection.view)
+      and identical(found.reason, rejection.reason)
+  }
+
+  rejection = try run.rejection
   Mistake {
     history: History { replicas: run.timeline.replicas(), steps: run.steps },
-    replica,
-    view: run.views[replica],
+    replica: rejection.replica,
+    view: rejection.view,
     shown: run.shown,
-    reason,
+    reason: rejection.reason,
     timeline: run.timeline,
   }
 }
@@ -43,6 +60,14 @@ pub fn Mistake.updates(self) -> List<Size> { @timeline.updates(@replica) }
 
 // Returns the pairs of those updates that were made without knowing of each other, even indirectly.
 pub fn Mistake.concurrent(self) -> List<(Size, Size)> {
+  claim every a: Size, b: Size {
+    result.has((a, b))
+      == (a < b
+        and rules.has_update(@timeline.payload, @timeline.events, @replica, a)
+        and rules.has_update(@timeline.payload, @timeline.events, @replica, b)
+        and not rules.leads_to(@timeline.events, a, b))
+  }
+
   concurrency.pairs(@timeline.events, @updates())
 }
 

@@ -145,13 +145,19 @@ pub fn Subject.with_rule(
 // disagree, and fails with the smallest one that it can find.
 pub fn Subject.check(self, delivery: Delivery, options: Options = Options {}) -> ignorable Agreement
     fails Problem<Edit, View> uses nothing {
-  // Success means that no two replicas ever disagreed, in as many histories as were asked for.
-  claim if succeeds { run.always_agreed() and @has_tested(result) }
+  // Success means that no view was ever rejected and no two replicas ever disagreed, in as many
+  // histories as were asked for.
+  claim if succeeds { run.always_sound() and @has_tested(result) }
   claim if succeeds {
     Growth.explore.calls.size == result.histories == options.histories
   }
 
   claim if fails :diverged(found) { found.timeline.delivery == delivery }
+  claim if fails :wrong_view(found, expected) {
+    found.timeline.delivery == delivery and found.view != expected
+  }
+
+  claim if fails :broken_rule(found, _) { found.timeline.delivery == delivery }
 
   coverage = Search { behavior: @behavior, delivery, options }.run() catch found {
     fail problem(found)
@@ -164,12 +170,17 @@ pub fn Subject.check(self, delivery: Delivery, options: Options = Options {}) ->
 // start and after each step.
 pub fn Subject.replay(self, delivery: Delivery, recorded: History<Edit>) -> ignorable Agreement
     fails Problem<Edit, View> uses nothing {
-  claim if succeeds { run.always_agreed() and @has_tested(result) }
+  claim if succeeds { run.always_sound() and @has_tested(result) }
   claim if succeeds {
     Run.play.calls.size == recorded.steps.size and Run.play never failed
   }
 
   claim if fails :diverged(found) { found.timeline.delivery == delivery }
+  claim if fails :wrong_view(found, expected) {
+    found.timeline.delivery == delivery and found.view != expected
+  }
+
+  claim if fails :broken_rule(found, _) { found.timeline.delivery == delivery }
 
   var played = Run.new(@behavior, delivery, recorded.replicas), coverage = Coverage {}
   if finding.of(played) is some(found) { fail problem(found) }

@@ -1,6 +1,6 @@
 // Plays steps on replicas of the user's type, and judges and compares what they show.
 
-import ./expectations { Expectations, Reason, Update }
+import ./expectations { Expectations, Rejection, Update }
 import ./history { Step }
 import ./lemmas
 import ./rules
@@ -49,6 +49,8 @@ internal type Run<State: Copy + Owned, Edit: Copy + Owned + Equal, Message: Copy
   // what the replicas that are judged at this point should show.
   made: List<Update<Edit>?> = [],
   expected: View? = none,
+  // All replicas are judged at the start, and from then on it's the latest step's.
+  pub readonly rejection: Rejection<View>? = none,
 }
   // The timeline has vouched for every step.
   claim @steps.size == @timeline.events.size
@@ -56,6 +58,23 @@ internal type Run<State: Copy + Owned, Edit: Copy + Owned + Equal, Message: Copy
 
   // Each replica has a state and a view.
   claim @states.size == @timeline.replicas() and @views.size == @states.size
+
+  // Nothing is expected without an expected view. With one, each edit has its update.
+  claim if @behavior.expectations.view is none {
+    @expected is none
+  } else {
+    @made.size == @steps.size
+  }
+  claim every at, made in @made { at < @steps.size and is_made_by(made, @steps[at]) }
+
+  claim if @rejection is some(found) and found.reason is :should_show(expected) {
+    found.view != expected
+  }
+
+spec fn is_made_by<Edit>(made: Update<Edit>?, step: Step<Edit>) -> Bool {
+  :makes(author, change) = step else return made is none
+  made is some(update) and update.author == author and identical(update.change, change)
+}
 
 spec fn pair_agrees<View: Equal>(timeline: Timeline, views: [View], a: Int, b: Int) -> Bool {
   if a != b and rules.have_same_updates(timeline.payload, timeline.events, a, b) {
@@ -89,13 +108,15 @@ spec fn Run.has_current_views(self) -> Bool {
   every replica, state in @states { identical(@views[replica], @behavior.view(state)) }
 }
 
-// Does nothing. It marks each point that a history reaches, at its start and after each step, so
-// that a claim can speak of them all, whether or not the code compares the replicas there.
-internal fn reach(_agrees: ProofOnly<Bool>) {}
+internal spec fn Run.is_sound(self) -> Bool { @agrees() and @rejection is none }
 
-// Whether all pairs agreed at every point that any history has reached.
-internal spec fn always_agreed() -> Bool {
-  every reach(agrees) returned _ { agrees }
+// Does nothing. It marks each point that a history reaches, at its start and after each step, so
+// that a claim can speak of them all, whether or not the code checks the replicas there.
+internal fn reach(_is_sound: ProofOnly<Bool>) {}
+
+// Whether all pairs agreed, and no view was rejected, at every point that any history has reached.
+internal spec fn always_sound() -> Bool {
+  every reach(is_sound) returned _ { is_sound }
 }
 
 internal fn Run.new(
@@ -104,7 +125,21 @@ internal fn Run.new(
   replicas: Size,
 ) -> Run<State, Edit, Message, View> {
   claim result.steps.is_empty() and result.has_current_views()
-  claim always_agreed() == result.agrees()
+  claim always_sound() == result.is_sound()
+  claim identical(result.behavior, behavior)
+  claim match behavior.expectations.view {
+    some(expected_view) => identical(result.expected, expected_view([]))
+    none => result.expected is none
+  }
+
+  claim (result.rejection is none)
+    == every view in result.views { behavior.expectations.accept(result.expected, view) }
+  claim if result.rejection is some(found) {
+    found.replica < replicas
+      and identical(found.view, result.views[found.replica])
+      and behavior.expectations.reject(result.expected, found.view, found.reason)
+  }
+
   claim result.timeline.delivery == delivery and result.timeline.payload == behavior.payload
 
   states = List.filled_by(replicas, replica => behavior.start(replica))
@@ -116,8 +151,9 @@ internal fn Run.new(
     none
   }
 
-  run = Run { behavior, timeline, states, views, expected }
-  reach(proof_only(run.agrees()))
+  rejection = behavior.expectations.judge(expected, views, 0)
+  run = Run { behavior, timeline, states, views, expected, rejection }
+  reach(proof_only(run.is_sound()))
   run
 }
 
@@ -146,11 +182,26 @@ internal fn Run.play(edit self, step: Step<Edit>) fails Refusal {
     other == step.event().replica or identical(state, (old @states)[other])
   }
 
-  claim @timeline.delivery == old @timeline.delivery
+  claim @timeline.delivery == old @timeline.delivery and identical(@behavior, old @behavior)
+
+  // Its replica is judged by what it now shows, and the updates that it now has.
+  claim if succeeds {
+    (@rejection is none) == @behavior.expectations.accept(@expected, @views[step.event().replica])
+  }
+
+  claim if succeeds and @rejection is some(found) {
+    found.replica == step.event().replica
+      and identical(found.view, @views[found.replica])
+      and @behavior.expectations.reject(@expected, found.view, found.reason)
+  }
+
+  claim if succeeds and @behavior.expectations.view is some(expected_view) {
+    identical(@expected, expected_view(@updates(step.event().replica)))
+  }
 
   // This is a condition and not a `proved require`, which importers would have to prove again.
   claim if (old self).agrees() { @others_agree() }
-  claim if succeeds { always_agreed() == @agrees() }
+  claim if succeeds { always_sound() == @is_sound() }
   claim if (old self).has_current_views() { @has_current_views() }
 
   event = step.event()
@@ -183,12 +234,20 @@ internal fn Run.play(edit self, step: Step<Edit>) fails Refusal {
     @expected = expected_view(@updates(event.replica))
   }
 
+  @rejection =
+    @behavior.expectations.judge(@expected, @views[event.replica..=event.replica], event.replica)
+
   proof lemmas.others_keep_their_updates(@timeline.payload, (old self).timeline.events, event)
-  reach(proof_only(@agrees()))
+  reach(proof_only(@is_sound()))
 }
 
 // Returns the list that the expected view is given for a replica.
 fn Run.updates(self, replica: Replica) -> List<Update<Edit>> {
+  // It has an item for each update that the replica has, and no other.
+  spec held = @timeline.updates(replica)
+  claim result.size == held.size
+  claim every i, update in result { is_made_by(update, @steps[held[i]]) }
+
   @timeline.updates(replica).map(at => @made[at] else panic("an update is made by an edit"))
 }
 
@@ -215,36 +274,6 @@ internal fn Run.coverage(self) -> Coverage {
     judgments: if @behavior.expectations.rules.is_empty() { opinions } else { 1 },
     opinions,
   }
-}
-
-// Returns the replicas that are judged at this point: all at the start, and then the latest step's.
-fn Run.judged(self) -> List<Replica> {
-  if @steps.is_empty() {
-    List.filled_by(@views.size, replica => Replica(replica))
-  } else {
-    [@latest()]
-  }
-}
-
-// Returns one of those whose view is rejected, and why. It's the lowest that fails the first
-// expectation that any of them fails: the expected view, and then each rule.
-internal fn Run.rejection(self) -> (Replica, Reason<View>)? {
-  if @behavior.expectations.is_empty() { return none }
-
-  judged = @judged()
-  if @expected is some(expected) {
-    for replica in judged {
-      if @views[replica] != expected { return (replica, :should_show(expected)) }
-    }
-  }
-
-  for rule in @behavior.expectations.rules {
-    for replica in judged {
-      if not rule.accepts(@views[replica]) { return (replica, :breaks(rule.name)) }
-    }
-  }
-
-  none
 }
 
 // Returns two replicas that have the same updates and show different things, the lower first. Call

@@ -5,7 +5,7 @@ import ./finding { Finding }
 import ./growth { Growth }
 import ./history { Count, ReplicaCount }
 import ./reduction { Reduction }
-import ./run { Behavior, Coverage, Run, always_agreed }
+import ./run { Behavior, Coverage, Run, always_sound }
 import ./timeline { Delivery }
 
 // How hard to look.
@@ -27,7 +27,7 @@ internal data Search<State: Copy + Owned, Edit: Copy + Owned + Equal, Message: C
 
 // Returns how much was tested, if no problem was found.
 internal fn Search.run(self) -> Coverage fails Finding<Edit, View> {
-  claim if succeeds { always_agreed() }
+  claim if succeeds { always_sound() }
   claim if succeeds { Growth.explore.calls.size == @options.histories }
   claim if fails found { found.timeline().delivery == @delivery }
 
@@ -66,7 +66,7 @@ fn Search.reduced(self, take found: Finding<Edit, View>) -> Finding<Edit, View> 
 // The histories grow with their index. The last has `most_edits` edits, and all of the replicas.
 fn Search.explore(self, index: Size, most_edits: Size) -> Coverage fails Finding<Edit, View> {
   require index < @options.histories
-  claim if succeeds { always_agreed() }
+  claim if succeeds { always_sound() }
   claim if fails found { found.timeline().delivery == @delivery }
   claim Growth.explore.calls.size == 1
   claim before Run.new(_, delivery, replicas) {

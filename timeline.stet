@@ -166,6 +166,8 @@ pub fn Timeline.updates(self, replica: Replica) -> List<Size> {
     result.has(update) == rules.has_update(@payload, @events, replica, update)
   }
 
+  claim every i in 1..result.size { result[i - 1] < result[i] }
+
   @lanes[replica].updates.list()
 }
 
