@@ -34,6 +34,14 @@ internal fn Finding.timeline(self) -> read Timeline {
   }
 }
 
+// Returns the highest replica that it's about.
+internal fn Finding.replica(self) -> Replica {
+  match self {
+    :diverged(found) => found.right
+    :mistaken(found) => found.replica
+  }
+}
+
 internal fn Finding.lanes(self) -> List<Replica> {
   match self {
     :diverged(found) => found.lanes()
@@ -52,14 +60,27 @@ internal data Bulk {
 
 Bulk is Ordered
 
-internal fn Finding.bulk(self) -> Bulk {
-  events = @timeline().events
-  lanes = @lanes()
+internal fn Finding.bulk(self) -> Bulk { measure(@timeline(), @lanes()) }
+
+// Returns the bulk of the problem that `of` would return, without making its report.
+internal fn bulk_in<State: Copy + Owned, Edit: Copy + Owned + Equal, Message: Copy + Owned, View: Copy + Owned + Equal>(
+  run: Run<State, Edit, Message, View>,
+) -> Bulk? {
+  timeline = run.timeline
+  if run.rejection is some(found) {
+    return measure(timeline, timeline.taking_part([found.replica]))
+  }
+
+  (left, right) = try run.disagreement()
+  measure(timeline, timeline.taking_part([left, right]))
+}
+
+fn measure(timeline: Timeline, take lanes: List<Replica>) -> Bulk {
   Bulk {
-    edits: events.count(event => event.source is none),
+    edits: timeline.events.count(event => event.source is none),
     replicas: lanes.size,
-    steps: events.size,
-    highest_replica: @history().replicas - 1,
+    steps: timeline.events.size,
+    highest_replica: timeline.replicas() - 1,
     lanes,
   }
 }

@@ -3,7 +3,7 @@
 // A smaller history is never cut out of the larger one's results. It's played from the start, so
 // its updates are made afresh, and a step that has lost what it depends on is left out.
 
-import ./finding { Finding }
+import ./finding { Bulk, Finding }
 import ./history { Step }
 import ./run { Behavior, Run }
 import ./timeline { Replica, Source }
@@ -50,7 +50,7 @@ fn Reduction.run_with(edit self, fallbacks: [Fallback]) {
   @fallbacks = fallbacks
   loop {
     before = @best.bulk()
-    _ = @attempt(@best.history().steps, _ => true)  // This sheds the replicas that never act.
+    _ = @attempt(@steps(), _ => true)  // This sheds the replicas that never act.
     @remove_steps(edits: true)
     @remove_replicas()
     @remove_steps(edits: false)
@@ -68,12 +68,15 @@ fn Reduction.remove_steps(edit self, edits: Bool) {
       positions = @positions(edits)
       if start >= positions.size { break }
       removed = Set.of(positions[start..].first_items(length))
-      if not @attempt(@best.history().steps, at => not removed.has(at)) { start += length }
+      if not @attempt(@steps(), at => not removed.has(at)) { start += length }
     }
 
     length /= 2
   }
 }
+
+// Returns a copy of the best history's steps, since an attempt may replace it.
+fn Reduction.steps(self) -> List<Step<Edit>> { @best.history().steps }
 
 fn Reduction.positions(self, edits: Bool) -> List<Size> {
   var found = List<Size>()
@@ -88,7 +91,7 @@ fn Reduction.positions(self, edits: Bool) -> List<Size> {
 // replica take them over.
 fn Reduction.remove_replicas(edit self) {
   for replica in @best.lanes() {
-    steps = copy @best.history().steps
+    steps = @steps()
     if @attempt(steps, at => not steps[at].names(replica)) { continue }
     for heir in @best.lanes() {
       if heir != replica
@@ -125,17 +128,15 @@ fn Reduction.attempt_renaming(edit self, rename: fn(Replica) -> Replica) -> Bool
 // Plays the steps that are kept, and returns true if that gave a new best.
 fn Reduction.attempt(edit self, steps: [Step<Edit>], keeps: fn(Size) -> Bool) -> Bool {
   for fallback in copy @fallbacks {
-    found = @play(steps, keeps, fallback) else continue
-    if found.bulk() < @best.bulk() {
-      @best = found
-      return true
-    }
+    @best = @play(steps, keeps, fallback) else continue
+    return true
   }
 
   false
 }
 
 // Plays the steps that are kept, as far as they're still possible, until they show a problem.
+// Returns it if it's smaller than the best.
 fn Reduction.play(
   self,
   steps: [Step<Edit>],
@@ -157,10 +158,9 @@ fn Reduction.play(
   }
 
   // With no steps, all that's left to find is a problem at the start.
-  highest = lanes.max() else @best.lanes().max() else panic("a problem is about some replica")
-  replicas = 1 + highest
+  replicas = 1 + (lanes.max() else @best.replica())
   var run = Run.new(@behavior, @best.timeline().delivery, replicas)
-  if finding.of(run) is some(found) { return found }
+  if finding.bulk_in(run) is some(bulk) { return @if_smaller(run, bulk) }
 
   // For each of the old steps, the message that takes the place of its own, if any.
   var stand_ins = List<Source?>()
@@ -172,7 +172,7 @@ fn Reduction.play(
     replica = step.event().replica
     is_played = keeps(at) and play_if_possible(edit run, step, stand_ins)
     if is_played {
-      if finding.of(run) is some(found) { return found }
+      if finding.bulk_in(run) is some(bulk) { return @if_smaller(run, bulk) }
       latest[replica] = :step(run.steps.size - 1)
     }
 
@@ -184,11 +184,20 @@ fn Reduction.play(
   for replica in lanes {
     while run.timeline.news(replica).first() is some(source) {
       run.play(history.receiving(replica, source)) catch _ { panic("news is allowed to arrive") }
-      if finding.of(run) is some(found) { return found }
+      if finding.bulk_in(run) is some(bulk) { return @if_smaller(run, bulk) }
     }
   }
 
   none
+}
+
+// A report copies its whole run, and most attempts are no smaller, so they're measured first.
+fn Reduction.if_smaller(
+  self,
+  run: Run<State, Edit, Message, View>,
+  bulk: Bulk,
+) -> Finding<Edit, View>? {
+  if bulk < @best.bulk() { finding.of(run) } else { none }
 }
 
 fn play_if_possible<State: Copy + Owned, Edit: Copy + Owned + Equal, Message: Copy + Owned, View: Copy + Owned + Equal>(

@@ -67,6 +67,7 @@ internal type Run<State: Copy + Owned, Edit: Copy + Owned + Equal, Message: Copy
   }
   claim every at, made in @made { at < @steps.size and is_made_by(made, @steps[at]) }
 
+  claim if @behavior.expectations.is_empty() { @rejection is none }
   claim if @rejection is some(found) and found.reason is :should_show(expected) {
     found.view != expected
   }
@@ -207,7 +208,7 @@ internal fn Run.play(edit self, step: Step<Edit>) fails Refusal {
   event = step.event()
   if @timeline.refusal(event) is some(refusal) { fail refusal }
   if step is :makes(replica, change) and not @offered(replica).has(change) { fail :not_offered }
-  update = @next_update(step)
+  update = if @behavior.expectations.view is none { none } else { @next_update(step) }
   @timeline.record(event)
 
   edit state = @states[event.replica]
@@ -234,8 +235,10 @@ internal fn Run.play(edit self, step: Step<Edit>) fails Refusal {
     @expected = expected_view(@updates(event.replica))
   }
 
-  @rejection =
-    @behavior.expectations.judge(@expected, @views[event.replica..=event.replica], event.replica)
+  if not @behavior.expectations.is_empty() {
+    judged = @views[event.replica..=event.replica]
+    @rejection = @behavior.expectations.judge(@expected, judged, event.replica)
+  }
 
   proof lemmas.others_keep_their_updates(@timeline.payload, (old self).timeline.events, event)
   reach(proof_only(@is_sound()))
@@ -251,9 +254,8 @@ fn Run.updates(self, replica: Replica) -> List<Update<Edit>> {
   @timeline.updates(replica).map(at => @made[at] else panic("an update is made by an edit"))
 }
 
-// Returns the update that a step is about to make, if there's an expected view to give it to.
+// Returns the update that a step is about to make, if it's an edit.
 fn Run.next_update(self, step: Step<Edit>) -> Update<Edit>? {
-  if @behavior.expectations.view is none { return none }
   :makes(author, change) = step else return none
   had = @updates(author).map(update => update.id())
   Update { author, number: 1 + had.count(id => id.author == author), change, had: Frozen.of(had) }
@@ -270,7 +272,7 @@ internal fn Run.coverage(self) -> Coverage {
   if not @timeline.has_updates(@latest()) { return Coverage {} }
   opinions: Size = if @expected is none { 0 } else { 1 }
   Coverage {
-    comparisons: @peers().size,
+    comparisons: @timeline.count_peers(@latest()),
     judgments: if @behavior.expectations.rules.is_empty() { opinions } else { 1 },
     opinions,
   }

@@ -198,6 +198,16 @@ pub fn Timeline.peers(self, replica: Replica) -> List<Replica> {
   peers
 }
 
+// Returns how many peers a replica has, without making a list of them.
+pub fn Timeline.count_peers(self, replica: Replica) -> Size {
+  var count = 0
+  for other in 0..@lanes.size {
+    if other != replica and @have_same_updates(replica, other) { count += 1 }
+  }
+
+  count
+}
+
 // Returns why this event can't come next, or none if it can.
 pub fn Timeline.refusal(self, event: Event) -> Refusal? {
   claim (result is none)
