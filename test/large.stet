@@ -1,6 +1,6 @@
 // Runs the package on histories far larger than the default, as a built program.
 
-import replicas { Delivery, Options, Replica }
+import replicas { Delivery, Options, Replica, Subject, Update }
 
 const loose = Delivery { order: :any_order, repeats: :any_time }
 const strict = Delivery { order: :causal, repeats: :no_repeats }
@@ -16,8 +16,29 @@ fn add_and_send(edit total: Int, amount: Int) -> Int {
   amount
 }
 
+fn sum(updates: [Update<Int>]) -> Int? { updates.sum(update => update.change) }
+fn at_most(total: Int, most: Int) -> Bool { total <= most }
+
 // This goes wrong on the 101st update.
 fn add_up_to_100(edit total: Int, amount: Int) { total = min(total + amount, 100) }
+
+// Whether a rule that the 101st edit breaks is reported with one replica making just those edits.
+fn finds_the_101st(subject: Subject<Int, Int, Int, Int>) -> Bool {
+  subject.with_expected_view(sum)
+      .check(strict, Options { histories: 100, edits: 300 }) catch problem {
+    if problem is :broken_rule(found, _)
+        and found.history.replicas == 1
+        and found.history.steps.size == 101 {
+      return true
+    }
+
+    Console.print("This isn't the smallest broken rule:\n{problem}")
+    return false
+  }
+
+  Console.print("The rule that the 101st edit breaks passed.")
+  false
+}
 
 fn main() -> u8 {
   merged = replicas.merging(zero, one, add, keep_larger, itself)
@@ -28,7 +49,10 @@ fn main() -> u8 {
   for options in [long, wide, many] {
     merged.check(loose, options)
     applied.check(strict, options)
+    applied.with_expected_view(sum).with_rule("at most 500", at_most(_, 500)).check(strict, options)
   }
+
+  if not finds_the_101st(applied.with_rule("at most 100", at_most(_, 100))) { return 1 }
 
   capped = replicas.applying(zero, one, add_and_send, add_up_to_100, itself)
   capped.check(strict, Options { histories: 100, edits: 300 }) catch :diverged(found) {
