@@ -20,6 +20,18 @@ pub fn Update.id(self) -> UpdateId { UpdateId { author: @author, number: @number
 
 internal data Rule<View> { name: Text, accepts: fn(View) -> Bool }
 
+spec fn Rule.holds_for(self, views: [View]) -> Bool {
+  every view in views { @accepts(view) }
+}
+
+// Returns the position of the first view that breaks this rule.
+fn Rule.find_broken(self, views: [View]) -> Size? {
+  claim (result is none) == @holds_for(views)
+  claim if result is some(at) { at < views.size and not @accepts(views[at]) }
+
+  views.find_where(view => not @accepts(view))
+}
+
 // Why a view is rejected.
 internal type Reason<View> = should_show(View) | breaks(Text)
 
@@ -69,8 +81,10 @@ internal fn Expectations.judge<Edit, View: Copy + Owned + Equal>(
     return Rejection { replica: first + at, view: views[at], reason: :should_show(right) }
   }
 
-  for rule in @rules {
-    if views.find_where(view => not rule.accepts(view)) is some(at) {
+  for done, rule in @rules {
+    invariant every kept in @rules[..done] { kept.holds_for(views) }
+
+    if rule.find_broken(views) is some(at) {
       return Rejection { replica: first + at, view: views[at], reason: :breaks(rule.name) }
     }
   }

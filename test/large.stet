@@ -43,13 +43,14 @@ fn finds_the_101st(subject: Subject<Int, Int, Int, Int>) -> Bool {
 fn main() -> u8 {
   merged = replicas.merging(zero, one, add, keep_larger, itself)
   applied = replicas.applying(zero, one, add_and_send, add, itself)
+  judged = applied.with_expected_view(sum).with_rule("at most 500", at_most(_, 500))
   long = Options { histories: 2, replicas: 10, edits: 500 }
   wide = Options { histories: 10, replicas: 100 }
   many = Options { histories: 10_000 }
   for options in [long, wide, many] {
     merged.check(loose, options)
     applied.check(strict, options)
-    applied.with_expected_view(sum).with_rule("at most 500", at_most(_, 500)).check(strict, options)
+    judged.check(strict, options)
   }
 
   if not finds_the_101st(applied.with_rule("at most 100", at_most(_, 100))) { return 1 }
