@@ -81,9 +81,7 @@ internal fn Expectations.judge<Edit, View: Copy + Owned + Equal>(
     return Rejection { replica: first + at, view: views[at], reason: :should_show(right) }
   }
 
-  for done, rule in @rules {
-    invariant every kept in @rules[..done] { kept.holds_for(views) }
-
+  for rule in @rules {
     if rule.find_broken(views) is some(at) {
       return Rejection { replica: first + at, view: views[at], reason: :breaks(rule.name) }
     }
