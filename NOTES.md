@@ -1,15 +1,16 @@
 # Notes
 
 ## Open question
-- At the start, A breaks a rule and B shows the wrong thing. Which is reported? Replicas are judged
-  lowest first, but within one moment a wrong view comes first. For now the start is one moment, so
-  it's B's wrong view. The lowest replica is chosen among those that fail the same expectation.
+- Does `order` govern echoes? The ticket only says that one may come at once, later or never. An
+  echo is a first arrival, so for now rule 2 holds for it: it can't come after a message that the
+  order puts behind it. With A1 and A2, A may get just A2 back, but only gets A2 and then A1 in any
+  order. In causal order, A1 also can't come back once A has received B's reply to it.
 
 ## Rules that must always hold
 1. Two replicas are only compared when they have received exactly the same updates. Merging a first
    state never changes which updates a replica has.
 2. Nothing is delivered twice, or out of order, unless my conditions allow it. That goes for a first
-   state too.
+   state and an echo too.
 3. A reduced history never has an update without those that it depends on, and never an edit that
    my type didn't offer at that point.
 4. The history that I'm shown really happens: if I play it, those replicas show those values.
@@ -23,20 +24,25 @@
    point, or if an expectation judged nothing.
 10. A reported replica really shows that view, in a history that my conditions allow, and my
     expectation really rejects it.
+11. An echo never changes which updates a replica has.
+12. Unless I ask for echoes, no replica is ever sent its own message.
 
 ## Other rules
 - What an update depends on is judged within the reduced history, played afresh. That's whatever its
   author held when it was made there, and whatever its edit needs in order to be on offer. An edit
   that's no longer offered is removed too.
 - `order` is about first arrivals, and `repeats` alone governs a late copy.
-- A replica isn't sent its own messages.
+- A replica's own edits never make its echo late, in any order. Only what has arrived there does.
+- An echo that comes a second time is a repeat, and its row ends with "again".
+- The start is one moment, so B's wrong view there comes before A's broken rule. The lowest replica
+  is chosen among those that fail the same expectation.
 - Replicas are compared at the start, and after every step, so a disagreement counts even if a later
   update would hide it. A replica isn't compared with its own past.
 - Adding expectations that hold doesn't change which histories a seed grows.
 - A replica that has no updates yet is judged, and can fail, but that isn't counted in `judgments`.
 - A type has at most one expected view, and adding a second is a panic. Two rules may share a name.
 - A history may have one outage, for some or all of its edits. Its replicas are then on random
-  sides, and no message passes between the sides.
+  sides, and no message passes between the sides. Echoes still come.
 - Smaller means fewer edits, then fewer replicas, and then fewer steps, whatever the kind of
   problem. So reduction may turn one kind into another.
 - A replica that's wrong alone counts as one, and a history may have just one replica. If only B is
