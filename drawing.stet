@@ -95,11 +95,14 @@ fn step_table<Edit: Shown, View: Shown>(
 
 const lane_width = 4
 
-// Draws an edit as `*`, and an arrival as an arrow from its sender's lane, as in `+-->o`.
+// Draws an edit as `*`, and an arrival as an arrow from its sender's lane, as in `+-->o`. An echo
+// has no arrow.
 fn lane_row(lanes: [Replica], replica: Replica, sender: Replica?) -> Text {
   var row = lanes.map(_ => "|").join(" ".repeat(lane_width - 1)).into_bytes()
   to = column(lanes, replica)
-  if sender is some(other) {
+  if sender == replica {
+    row[to] = 'o'
+  } else if sender is some(other) {
     from = column(lanes, other)
     for at in min(from, to)..max(from, to) { row[at] = '-' }
     if from < to { row[to - 1] = '>' } else { row[to + 1] = '<' }
@@ -119,11 +122,14 @@ fn column(lanes: [Replica], replica: Replica) -> Int {
 // Says what the step `at` receives, and whether it has arrived before.
 fn arrival(timeline: Timeline, at: Size, source: Source) -> Text {
   event = timeline.events[at]
-  sender = replica_name(timeline.sender(source))
+  sender = timeline.sender(source)
+  is_echo = sender == event.replica
+  whose: Text = if is_echo { "its own" } else { "{replica_name(sender)}'s" }
   message = match source {
-    :step(sent) if timeline.payload is :updates => "receives {update_name(timeline, sent)}"
-    :step(sent) => "merges {sender}'s state from step {sent}"
-    :first_state(_) => "merges {sender}'s first state"
+    :step(sent) if timeline.payload is :updates =>
+      "receives {if is_echo { "its own " } else { "" }}{update_name(timeline, sent)}"
+    :step(sent) => "merges {whose} state from step {sent}"
+    :first_state(_) => "merges {whose} first state"
   }
 
   if timeline.events[..at].has(event) { "{message} again" } else { message }

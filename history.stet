@@ -13,7 +13,8 @@ pub type Step<Edit> =
   // The replica receives what the step at this position sent: its update, or for a type that
   // merges, its replica's state just after it.
   | receives(Replica, Size)
-  // The first replica merges the state that the second one started with.
+  // The first replica merges the state that the second one started with. In an echo, they're the
+  // same.
   | receives_first_state(Replica, Replica)
 
 // The replicas are numbered from 0 to `replicas - 1`. Steps count from 0 too.

@@ -69,7 +69,7 @@ Problem<Edit: Shown, View: Shown> is Shown {
 // - `start` returns a replica's first state, given its number.
 // - `edits` lists the edits that are possible in a state. No other edit is ever made.
 // - `perform` makes an edit.
-// - `merge` folds another replica's state into this one.
+// - `merge` folds another replica's state into this one, or with echoes, one of its own.
 // - `view` returns what a replica shows, which is all that's compared.
 pub fn merging<State: Copy + Owned, Edit: Copy + Owned + Equal + Shown, View: Copy + Owned + Equal + Shown>(
   take start: fn(Replica) -> State,
@@ -94,7 +94,7 @@ pub fn merging<State: Copy + Owned, Edit: Copy + Owned + Equal + Shown, View: Co
 // Describes a type whose replicas send each other single updates, such as operations or deltas.
 // `start`, `edits` and `view` are as for `merging`.
 // - `perform` makes an edit on this replica, and returns the update that the others will get.
-// - `apply` takes in another replica's update. It's never given this replica's own.
+// - `apply` takes in another replica's update. With echoes, it's given this replica's own too.
 pub fn applying<State: Copy + Owned, Edit: Copy + Owned + Equal + Shown, Message: Copy + Owned, View: Copy + Owned + Equal + Shown>(
   take start: fn(Replica) -> State,
   take edits: fn(State) -> List<Edit>,

@@ -118,6 +118,15 @@ internal spec fn has_just_received(events: [Event], replica: Int, message: Sourc
   last.source == message
 }
 
+// Whether an event brings a replica a message that it sent itself.
+internal spec fn is_echo(events: [Event], event: Event) -> Bool {
+  message = event.source else return false
+  match message {
+    :step(source) => source < events.size and events[source].replica == event.replica
+    :first_state(sender) => sender == event.replica
+  }
+}
+
 // Whether the conditions let `next` follow these events.
 internal spec fn allows(
   payload: Payload,
@@ -126,12 +135,12 @@ internal spec fn allows(
   next: Event,
 ) -> Bool {
   message = next.source else return true
-  is_from_another = match message {
-    :step(source) => is_message(payload, events, source) and events[source].replica != next.replica
-    :first_state(sender) => payload is :states and sender != next.replica
+  is_sent = match message {
+    :step(source) => is_message(payload, events, source)
+    :first_state(_) => payload is :states
   }
 
-  if not is_from_another { return false }
+  if not is_sent or (is_echo(events, next) and not delivery.echoes) { return false }
 
   is_repeat = match message {
     :step(source) => has_received(events, next.replica, source)
@@ -144,11 +153,12 @@ internal spec fn allows(
   }
 
   match message {
-    :step(source) if payload is :updates => every other in 0..events.size {
-      if comes_before(payload, delivery.order, events, other, source) {
-        has_update(payload, events, next.replica, other)
+    :step(source)
+      if payload is :updates and not is_echo(events, next) => every other in 0..events.size {
+        if comes_before(payload, delivery.order, events, other, source) {
+          has_update(payload, events, next.replica, other)
+        }
       }
-    }
     :step(source) => every other in 0..events.size {
       if comes_before(payload, delivery.order, events, source, other) {
         not has_received(events, next.replica, other)

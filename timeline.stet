@@ -31,9 +31,14 @@ pub type Repeats =
   | back_to_back
   | any_time
 
-// The conditions that a type assumes of its network. Neither has a default, since a wrong guess
-// would either hide a bug or report one that can't happen.
-pub data Delivery { order: Order, repeats: Repeats }
+// The conditions that a type assumes of its network. The first two have no default, since a wrong
+// guess would either hide a bug or report one that can't happen.
+pub data Delivery {
+  order: Order,
+  repeats: Repeats,
+  // Whether a message may also come back to the replica that sent it.
+  echoes: Bool = false,
+}
 
 // Where a message comes from.
 pub type Source =
@@ -217,7 +222,8 @@ pub fn Timeline.refusal(self, event: Event) -> Refusal? {
   source = try event.source
   if source is :first_state(sender) and sender >= @lanes.size { return :no_such_replica }
   if not @was_sent(source) { return :not_sent }
-  if @sender(source) == event.replica { return :own_message }
+  is_echo = @sender(source) == event.replica
+  if is_echo and not @delivery.echoes { return :own_message }
 
   if lane.received.has(source) {
     may_repeat = match @delivery.repeats {
@@ -230,10 +236,12 @@ pub fn Timeline.refusal(self, event: Event) -> Refusal? {
   }
 
   // An update has to wait for those before it. A state includes those before it, so it needn't
-  // wait, but they can't arrive after it.
-  is_in_order = match @payload {
-    :updates => source is :step(at) and lane.updates.has_all(@messages[at].follows.steps)
-    :states => not lane.overtaken.has(source)
+  // wait, but they can't arrive after it. An echo is like a state in that, since those before it
+  // may never come back.
+  is_in_order = if @payload is :updates and not is_echo {
+    source is :step(at) and lane.updates.has_all(@messages[at].follows.steps)
+  } else {
+    not lane.overtaken.has(source)
   }
 
   if is_in_order { none } else { :out_of_order }

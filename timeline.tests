@@ -61,6 +61,51 @@ test "a replica only receives what another one has sent" {
   expect timeline.refusal(makes(3)) == :no_such_replica
 }
 
+fn echoing(payload: Payload, order: Order, repeats: Repeats, events: [Event]) -> Timeline {
+  var timeline = Timeline(payload, Delivery { order, repeats, echoes: true }, 3)
+  for event in events { timeline.record(event) }
+  timeline
+}
+
+test "an echo may come at once, after other steps, or with no echo before it" {
+  events = [makes(0), makes(0), gets(1, 0), makes(2), gets(0, 3), makes(0)]
+  timeline = echoing(each(Payload.all), each(Order.all), :no_repeats, events)
+  expect timeline.refusal(gets(0, each(0, 1, 5))) is none
+}
+
+test "a first state may come back after its replica's edits, if the type merges" {
+  payload = each(Payload.all)
+  timeline = echoing(payload, each(Order.all), :no_repeats, [makes(0)])
+  expect timeline.refusal(gets_first_state(0, 0))
+    == if payload is :states { none } else { some(Refusal.not_sent) }
+}
+
+test "an echo only comes after a later echo if any order is allowed" {
+  order = each(Order.all)
+  (payload, echo) = each(
+    (Payload.updates, gets(0, 0)),
+    (Payload.states, gets(0, 0)),
+    (Payload.states, gets_first_state(0, 0)),
+  )
+  timeline = echoing(payload, order, :any_time, [makes(0), makes(0), gets(0, 1)])
+  expect (timeline.refusal(echo) == :out_of_order) == (order is not :any_order)
+}
+
+test "only causal order stops an echo once a reply to it has arrived" {
+  order = each(Order.all)
+  events = [makes(0), gets(1, 0), makes(1), gets(0, 2)]
+  timeline = echoing(each(Payload.all), order, :any_time, events)
+  expect (timeline.refusal(gets(0, 0)) == :out_of_order) == (order is :causal)
+}
+
+test "an echo comes again only when the conditions allow it" {
+  repeats = each(Repeats.all)
+  var timeline = echoing(each(Payload.all), each(Order.all), repeats, [makes(0), gets(0, 0)])
+  expect (timeline.refusal(gets(0, 0)) == :repeated) == (repeats is :no_repeats)
+  timeline.record(makes(0))
+  expect (timeline.refusal(gets(0, 0)) == :repeated) == (repeats is not :any_time)
+}
+
 test "holding as many updates isn't holding the same ones" {
   timeline = after(:updates, :any_order, :any_time, [makes(0), makes(1), gets(2, 0)])
   expect not timeline.have_same_updates(0, 1) and timeline.have_same_updates(0, 2)

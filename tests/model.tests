@@ -40,6 +40,10 @@ pub fn sender(events: [Event], source: Source) -> Size {
   }
 }
 
+pub fn is_echo(events: [Event], event: Event) -> Bool {
+  event.source is some(source) and sender(events, source) == event.replica
+}
+
 pub fn allows(payload: Payload, delivery: Delivery, events: [Event], next: Event) -> Bool {
   message = next.source else return true
   is_sent = match message {
@@ -47,7 +51,7 @@ pub fn allows(payload: Payload, delivery: Delivery, events: [Event], next: Event
     :first_state(_) => payload is :states
   }
 
-  if not is_sent or sender(events, message) == next.replica { return false }
+  if not is_sent or (is_echo(events, next) and not delivery.echoes) { return false }
 
   own = events.filter(event => event.replica == next.replica)
   if own.has(next) {
@@ -55,18 +59,19 @@ pub fn allows(payload: Payload, delivery: Delivery, events: [Event], next: Event
       or (delivery.repeats is :back_to_back and own[own.size - 1] == next)
   }
 
-  every other, event in events {
-    match payload {
-      :updates => if event.source is none
-          and message is :step(source)
-          and precedes(delivery, events, :step(other), source) {
-        updates(payload, events, next.replica).has(other)
-      }
-      :states => if precedes(delivery, events, message, other) {
-        not own.any(step => step.source == :step(other))
-      }
-    }
+  // No message of any kind first arrives after one that the order puts behind it.
+  is_late = own.any(step => {
+    step.source is some(:step(other)) and precedes(delivery, events, message, other)
+  })
+
+  is_early = payload is :updates and any other, event in events {
+    event.source is none
+      and message is :step(source)
+      and precedes(delivery, events, :step(other), source)
+      and not updates(payload, events, next.replica).has(other)
   }
+
+  not is_late and not is_early
 }
 
 // Whether the order puts a message before the one that step b sent.
