@@ -97,6 +97,54 @@ test "first states are delivered even in histories with no edits" {
   }
 }
 
+fn is_echo_at(events: [Event], at: Size) -> Bool { model.is_echo(events, events[at]) }
+
+test "echoes use all the freedom that the conditions give" {
+  payload = each(Payload.all)
+  (given, stricter) = each_loosening()
+  expect any seed in 0..100 {
+    events = grown(payload, Delivery { ..given, echoes: true }, seed).timeline.events
+    any at, event in events {
+      is_echo_at(events, at)
+        and not model.allows(payload, Delivery { ..stricter, echoes: true }, events[..at], event)
+    }
+  }
+}
+
+// An echo after three later edits is rare, so these histories are longer than the others.
+test "each replica's edits come back at once, after one or more of its later edits, or never" {
+  payload = each(Payload.all)
+  delivery = Delivery { order: each(Order.all), repeats: :no_repeats, echoes: true }
+  var fates = Set<(Replica, Int?)>()
+  for seed in 0..1000 {
+    events = grown(payload, delivery, seed, orders: 1, edits: 12).timeline.events
+    for at, event in events {
+      if event.source is not none { continue }
+      echo = events.find(Event { replica: event.replica, source: :step(at) })
+      fates.add((event.replica, echo.map(back => events[at + 1..back].count(it => it == event))))
+    }
+  }
+
+  expect every replica in 0..3 {
+    fates.has((replica, none)) and every later in 0..4 { fates.has((replica, some(later))) }
+  }
+}
+
+test "each first state comes back to its replica, when that has any number of updates" {
+  delivery = Delivery { order: each(Order.all), repeats: :no_repeats, echoes: true }
+  var meetings = Set<(Replica, Size)>()
+  for seed in 0..2000 {
+    events = grown(:states, delivery, seed, edits: 3).timeline.events
+    for at, event in events {
+      if is_first_state(event) and is_echo_at(events, at) {
+        meetings.add((event.replica, model.updates(:states, events[..at], event.replica).size))
+      }
+    }
+  }
+
+  expect meetings.size == 3 * 4
+}
+
 fn sources(events: [Event], replica: Replica) -> List<Size> {
   events.filter(event => event.replica == replica).filter_map(event => {
     if event.source is some(:step(source)) { some(source) } else { none }

@@ -1,8 +1,8 @@
 // With echoes on, a message may also come back to the replica that sent it.
 
-import replicas { Agreement, Delivery, History, Replica, Step, Subject, Update }
+import replicas { Agreement, Delivery, History, Options, Order, Replica, Step, Subject, Update }
 import ./counts
-import ./expecting { strict, sum }
+import ./expecting { size, strict, sum }
 import ./samples
 
 const echoing = Delivery { ..strict, echoes: true }
@@ -92,4 +92,56 @@ test "a replica is compared after an echo" {
   expect counts.cleared_by_empty().replay(echoing, History { replicas: 2, steps }) fails :diverged(
     found
   ) and "{found}".lines()[7] == "   2  o   |  A merges its own first state    0"
+}
+
+fn any_seed() -> Options { Options { seed: each(0..5) } }
+
+test "a counter that adds whatever arrives only passes without echoes" {
+  options = any_seed()
+  expect samples.ones().check(strict, options) succeeds
+  expect samples.ones().check(echoing, options) fails :diverged(found)
+    and size(found.history) == (1, 2, 3)
+    and found.history.steps[0] == :makes(0, 1)
+    and (found.left, found.left_view, found.right_view) == (0, 2, 1)
+}
+
+test "with the sum, that counter is reported in one lane" {
+  expect samples.ones().with_expected_view(sum).check(echoing, any_seed()) fails problem
+    and "{problem}" == """
+      A has these updates (A1), and shows the wrong thing.
+        A shows 2
+        A should show 1
+
+      step  A                         then shows
+         0  *  A makes A1: 1          1
+         1  o  A receives its own A1  2
+
+      No concurrent updates are involved.
+      """
+}
+
+test "a counter that ignores its own updates passes" {
+  expect signed_counter().check(echoing) succeeds
+}
+
+test "a merge that adds totals is wrong for its own state" {
+  subject = samples.summed_totals_of_ones().with_expected_view(sum)
+  expect subject.check(echoing, any_seed()) fails :wrong_view(found, 1)
+    and size(found.history) == (1, 1, 2)
+    and found.view == 2
+    and "{found}".lines()[6] == "   1  o  A merges its own state from step 0  2"
+}
+
+test "a sound merge passes with echoes in the loosest conditions" {
+  loose = Delivery { order: :any_order, repeats: :any_time, echoes: true }
+  expect counts.sound().with_expected_view(sum).check(loose) succeeds
+}
+
+test "a merge that an empty state clears is wrong for its own first state" {
+  subject = counts.cleared_by_empty().with_expected_view(sum)
+  delivery = Delivery { ..echoing, order: each(Order.all) }
+  expect subject.check(delivery, any_seed()) fails :wrong_view(found, 1)
+    and size(found.history) == (1, 1, 2)
+    and found.view == 0
+    and "{found}".lines()[6] == "   1  o  A merges its own first state  0"
 }

@@ -22,6 +22,11 @@ pub fn summed_totals() -> Subject<Int, Int, Int, Int> {
   replicas.merging(zero, one_or_two, add, add, itself)
 }
 
+// The same, but it only ever adds 1.
+pub fn summed_totals_of_ones() -> Subject<Int, Int, Int, Int> {
+  replicas.merging(zero, one, add, add, itself)
+}
+
 // The same mistake, in a wallet that starts with a balance, and so can count that again too.
 pub fn wallet() -> Subject<Int, Int, Int, Int> { replicas.merging(ten, one, add, add, itself) }
 
