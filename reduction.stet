@@ -157,8 +157,10 @@ fn Reduction.play(
     }
   }
 
-  // With no steps, all that's left to find is a problem at the start.
-  replicas = 1 + (lanes.max() else @best.replica())
+  // With no steps, all that's left to find is a problem at the start. With echoes, a replica can
+  // come to disagree with one that takes no part, so a disagreement keeps a second one.
+  fewest = if @best.timeline().delivery.echoes and @best is :diverged(_) { 2 } else { 1 }
+  replicas = max(fewest, 1 + (lanes.max() else @best.replica()))
   var run = Run.new(@behavior, @best.timeline().delivery, replicas)
   if finding.bulk_in(run) is some(bulk) { return @if_smaller(run, bulk) }
 

@@ -144,6 +144,13 @@ test "a replica that only sends its first state is renamed like any other" {
     == History { replicas: 2, steps: [:receives_first_state(0, 1)] }
 }
 
+test "one idle replica stays, if another's echo makes it disagree with that one" {
+  actor = each(0..4)
+  large = History<Int> { replicas: 5, steps: [:makes(4, 1), :receives_first_state(actor, actor)] }
+  expect reduced(samples.wallet(), Delivery { ..strict, echoes: true }, large)
+    == History { replicas: 2, steps: [:receives_first_state(0, 0)] }
+}
+
 test "a replica that a removal leaves idle goes too" {
   large = History<Int> {
     replicas: 4,
@@ -259,6 +266,7 @@ test "no further removal keeps a reduced history diverging" (delivery: Delivery,
   expect_a_full_reduction(samples.last_to_arrive(), delivery, seed)
   expect_a_full_reduction(samples.summed_totals(), delivery, seed)
   expect_a_full_reduction(samples.wallet(), delivery, seed)
+  expect_a_full_reduction(tallies.counting_own_states(), delivery, seed)
   expect_a_full_reduction(counts.cleared_by_empty_with_idle_edit(), delivery, seed)
   expect_a_full_reduction(counts.wrong_for_totals(seed.floor_mod(4), 0), delivery, seed)
   expect_a_full_reduction(sets.observed_remove(), delivery, seed)
@@ -269,7 +277,8 @@ test "no further removal keeps a reduced history diverging" (delivery: Delivery,
 
 // A flaw that only shows for a few pairs of states is lost by the slightest change to a history.
 test "a history is fully reduced, whichever pairs of states a merge is wrong for" {
-  delivery = each(strict, Delivery { order: :any_order, repeats: :any_time })
+  conditions = each(strict, Delivery { order: :any_order, repeats: :any_time })
+  delivery = Delivery { ..conditions, echoes: each(false, true) }
   for seed in 0..2000 {
     expect_a_full_reduction(counts.counter(counts.are_unlucky(_, _, seed)), delivery, seed)
   }

@@ -4,6 +4,7 @@ import replicas { Agreement, Delivery, History, Options, Order, Replica, Step, S
 import ./counts
 import ./expecting { size, strict, sum }
 import ./samples
+import ./tallies
 
 const echoing = Delivery { ..strict, echoes: true }
 
@@ -144,4 +145,21 @@ test "a merge that an empty state clears is wrong for its own first state" {
     and size(found.history) == (1, 1, 2)
     and found.view == 0
     and "{found}".lines()[6] == "   1  o  A merges its own first state  0"
+}
+
+test "a replica whose own first state changes it is reported beside one that did nothing" {
+  subject = tallies.counting_own_states()
+  expect subject.check(echoing, Options { histories: 20, seed: each(0..20) }) fails problem
+    and problem is :diverged(found)
+    and found.history == History<Int> { replicas: 2, steps: [:receives_first_state(0, 0)] }
+    and "{problem}" == """
+      A and B have no updates yet, but disagree.
+        A shows 1
+        B shows 0
+
+      step  A   B                                then shows
+         0  o   |  A merges its own first state  1
+
+      No concurrent updates are involved.
+      """
 }

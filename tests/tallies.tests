@@ -1,4 +1,4 @@
-// Counters that send amounts, and that go wrong only where a test asks them to.
+// Counters that know their replica, and that go wrong only where a test asks them to.
 
 import replicas { Replica, Subject }
 
@@ -10,6 +10,11 @@ pub fn tally(
   take view: fn(Tally) -> Int,
 ) -> Subject<Tally, Int, Int, Int> {
   replicas.applying(start, edits, add_and_send, add, view)
+}
+
+// This one merges, and shows how many of its own states it has been given.
+pub fn counting_own_states() -> Subject<Tally, Int, Tally, Int> {
+  replicas.merging(start, one, ignore, count_if_own, total)
 }
 
 pub fn one(_state: Tally) -> List<Int> { [1] }
@@ -25,7 +30,13 @@ pub fn wrong_on_replica(state: Tally, replica: Replica) -> Int {
 }
 
 fn start(replica: Replica) -> Tally { Tally { replica } }
+fn total(state: Tally) -> Int { state.total }
+fn ignore(edit _state: Tally, _amount: Int) {}
 fn add(edit state: Tally, amount: Int) { state.total += amount }
+
+fn count_if_own(edit state: Tally, other: Tally) {
+  if other.replica == state.replica { state.total += 1 }
+}
 
 fn add_and_send(edit state: Tally, amount: Int) -> Int {
   state.total += amount
