@@ -4,6 +4,7 @@
 import ./lemmas
 import ./rules {
   has_heard, has_heard_from, has_received, has_received_first_state, has_update, is_edit,
+  is_message, leads_to,
 }
 import ./timeline { Delivery, Event, Payload, Timeline }
 
@@ -45,11 +46,11 @@ pub proof fn no_first_state_is_late(timeline: Timeline, at: Int, sender: Int, st
   claim not has_received(timeline.events[..at], timeline.events[at].replica, step)
 }
 
-// In causal order, it never first arrives once its receiver has heard, however indirectly, of any
-// step that its sender took, or in which it was merged.
+// In causal order, it never first arrives at another replica once that has heard, however
+// indirectly, of any step that its sender took, or in which it was merged.
 pub proof fn no_first_state_is_stale(timeline: Timeline, at: Int, sender: Int, step: Int) {
   require timeline.delivery.order is :causal
-  require brings_first_state(timeline.events, at, sender)
+  require brings_first_state(timeline.events, at, sender) and timeline.events[at].replica != sender
   require 0 <= step < at and comes_of(timeline.events[step], sender)
   claim not has_heard(timeline.events[..at], timeline.events[at].replica, step)
 
@@ -57,11 +58,86 @@ pub proof fn no_first_state_is_stale(timeline: Timeline, at: Int, sender: Int, s
   was_told(timeline.events[..at], timeline.events[at].replica, sender)
 }
 
+// Its sender knows of its own steps. There, it never first arrives after a state that came of one.
+pub proof fn no_own_first_state_is_stale(
+  timeline: Timeline,
+  at: Int,
+  sender: Int,
+  step: Int,
+  sent: Int,
+) {
+  require timeline.delivery.order is :causal
+  require brings_first_state(timeline.events, at, sender) and timeline.events[at].replica == sender
+  require 0 <= step <= sent < at and comes_of(timeline.events[step], sender)
+  require step == sent or leads_to(timeline.events, step, sent)
+  claim not has_received(timeline.events[..at], sender, sent)
+
+  hears_of_the_start(timeline.events[..sent + 1], timeline.events[sent].replica, sender, step)
+}
+
 // Merging a first state changes no replica's updates, so it doesn't change who is compared.
 pub proof fn a_first_state_brings_nothing(timeline: Timeline, at: Int, replica: Int, update: Int) {
   require 0 <= at < timeline.events.size and timeline.events[at].source is some(:first_state(_))
   claim has_update(timeline.payload, timeline.events[..at + 1], replica, update)
     == has_update(timeline.payload, timeline.events[..at], replica, update)
+}
+
+// Unless echoes are asked for, no replica is sent its own message.
+pub proof fn no_echo_unless_asked(timeline: Timeline, at: Int) {
+  require not timeline.delivery.echoes and 0 <= at < timeline.events.size
+  claim not brings_own_message(timeline.events, at)
+}
+
+// An echo changes no replica's updates.
+pub proof fn an_echo_brings_nothing(timeline: Timeline, at: Int, replica: Int, update: Int) {
+  require 0 <= at < timeline.events.size and brings_own_message(timeline.events, at)
+  claim has_update(timeline.payload, timeline.events[..at + 1], replica, update)
+    == has_update(timeline.payload, timeline.events[..at], replica, update)
+
+  if timeline.events[at].source is some(:step(source)) {
+    still_has_heard(timeline.events[..at], source + 1, replica, update)
+  }
+}
+
+// With echoes, what a step sent may come back at once, or after any number of its replica's edits.
+pub proof fn an_echo_may_come(timeline: Timeline, sent: Size) {
+  require timeline.delivery.echoes and is_message(timeline.payload, timeline.events, sent)
+
+  spec replica = timeline.events[sent].replica
+
+  require every at in sent + 1..timeline.events.size {
+    if timeline.events[at].replica == replica { timeline.events[at].source is none }
+  }
+
+  claim timeline.refusal(Event { replica, source: :step(sent) }) is none
+}
+
+// Unless any order is allowed, an echo never first arrives after a later one. In causal order, nor
+// does it after any message that it led to.
+pub proof fn no_echo_is_late(timeline: Timeline, at: Int, first: Size, second: Int) {
+  require timeline.delivery.order is not :any_order
+  require first < second < at < timeline.events.size and brings_own_message(timeline.events, at)
+  require timeline.events[at].source == :step(first)
+  require not timeline.events[..at].has(timeline.events[at])
+  require timeline.events[second].replica == timeline.events[at].replica
+    or (timeline.delivery.order is :causal and leads_to(timeline.events, first, second))
+  claim not has_received(timeline.events[..at], timeline.events[at].replica, second)
+}
+
+spec fn brings_own_message(events: [Event], at: Int) -> Bool {
+  event = events[at]
+  (event.source is some(:step(source)) and events[source].replica == event.replica)
+    or event.source == :first_state(event.replica)
+}
+
+proof fn still_has_heard(events: [Event], count: Int, replica: Int, step: Int) {
+  require 0 <= count <= events.size
+  claim if has_heard(events[..count], replica, step) { has_heard(events, replica, step) }
+  decreases events.size
+
+  if count < events.size {
+    still_has_heard(events[..events.size - 1], count, replica, step)
+  }
 }
 
 // Whether the step `at` merges the first state of `sender`, and its replica hadn't done so before.
