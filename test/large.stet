@@ -16,6 +16,11 @@ fn add_and_send(edit total: Int, amount: Int) -> Int {
   amount
 }
 
+fn raise_and_send(edit total: Int, amount: Int) -> Int {
+  total += amount
+  total
+}
+
 fn sum(updates: [Update<Int>]) -> Int? { updates.sum(update => update.change) }
 fn at_most(total: Int, most: Int) -> Bool { total <= most }
 
@@ -44,6 +49,7 @@ fn main() -> u8 {
   merged = replicas.merging(zero, one, add, keep_larger, itself)
   applied = replicas.applying(zero, one, add_and_send, add, itself)
   judged = applied.with_expected_view(sum).with_rule("at most 500", at_most(_, 500))
+  idempotent = replicas.applying(zero, one, raise_and_send, keep_larger, itself)
   long = Options { histories: 2, replicas: 10, edits: 500 }
   wide = Options { histories: 10, replicas: 100 }
   many = Options { histories: 10_000 }
@@ -51,6 +57,8 @@ fn main() -> u8 {
     merged.check(loose, options)
     applied.check(strict, options)
     judged.check(strict, options)
+    merged.check(Delivery { ..loose, echoes: true }, options)
+    idempotent.check(Delivery { ..strict, echoes: true }, options)
   }
 
   if not finds_the_101st(applied.with_rule("at most 100", at_most(_, 100))) { return 1 }
