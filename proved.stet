@@ -124,6 +124,17 @@ pub proof fn no_echo_is_late(timeline: Timeline, at: Int, first: Size, second: I
   claim not has_received(timeline.events[..at], timeline.events[at].replica, second)
 }
 
+// Unless any order is allowed, a single update never comes back to its author ahead of that
+// author's earlier ones.
+pub proof fn no_echo_is_skipped(timeline: Timeline, at: Int, first: Int, second: Size) {
+  require timeline.payload is :updates and timeline.delivery.order is not :any_order
+  require is_edit(timeline.events, first) and first < second < at < timeline.events.size
+  require timeline.events[at].source == :step(second) and brings_own_message(timeline.events, at)
+  require not timeline.events[..at].has(timeline.events[at])
+  require timeline.events[first].replica == timeline.events[at].replica
+  claim has_received(timeline.events[..at], timeline.events[at].replica, first)
+}
+
 spec fn brings_own_message(events: [Event], at: Int) -> Bool {
   event = events[at]
   (event.source is some(:step(source)) and events[source].replica == event.replica)

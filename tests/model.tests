@@ -64,11 +64,17 @@ pub fn allows(payload: Payload, delivery: Delivery, events: [Event], next: Event
     step.source is some(:step(other)) and precedes(delivery, events, message, other)
   })
 
+  // An update waits for those before it. Its author has them all, but there it waits for its own to
+  // have come back.
   is_early = payload is :updates and any other, event in events {
     event.source is none
       and message is :step(source)
       and precedes(delivery, events, :step(other), source)
-      and not updates(payload, events, next.replica).has(other)
+      and if is_echo(events, next) and event.replica == next.replica {
+        not own.any(step => step.source == :step(other))
+      } else {
+        not updates(payload, events, next.replica).has(other)
+      }
   }
 
   not is_late and not is_early
