@@ -1,11 +1,5 @@
 # Notes
 
-## Open question
-- Does `order` govern echoes? The ticket only says that one may come at once, later or never. An
-  echo is a first arrival, so for now rule 2 holds for it: it can't come after a message that the
-  order puts behind it. With A1 and A2, A may get just A2 back, but only gets A2 and then A1 in any
-  order. In causal order, A1 also can't come back once A has received B's reply to it.
-
 ## Rules that must always hold
 1. Two replicas are only compared when they have received exactly the same updates. Merging a first
    state never changes which updates a replica has.
@@ -26,6 +20,8 @@
     expectation really rejects it.
 11. An echo never changes which updates a replica has.
 12. Unless I ask for echoes, no replica is ever sent its own message.
+13. Unless I allow any order, a single update never comes back to its author ahead of that author's
+    earlier ones.
 
 ## Other rules
 - What an update depends on is judged within the reduced history, played afresh. That's whatever its

@@ -100,6 +100,7 @@ pub proof fn an_echo_brings_nothing(timeline: Timeline, at: Int, replica: Int, u
 }
 
 // With echoes, what a step sent may come back at once, or after any number of its replica's edits.
+// Only a single update that has to keep its order needs the earlier ones to have come back.
 pub proof fn an_echo_may_come(timeline: Timeline, sent: Size) {
   require timeline.delivery.echoes and is_message(timeline.payload, timeline.events, sent)
 
@@ -107,6 +108,14 @@ pub proof fn an_echo_may_come(timeline: Timeline, sent: Size) {
 
   require every at in sent + 1..timeline.events.size {
     if timeline.events[at].replica == replica { timeline.events[at].source is none }
+  }
+
+  require if timeline.payload is :updates and timeline.delivery.order is not :any_order {
+    every at in 0..sent {
+      if is_edit(timeline.events, at) and timeline.events[at].replica == replica {
+        has_received(timeline.events, replica, at)
+      }
+    }
   }
 
   claim timeline.refusal(Event { replica, source: :step(sent) }) is none

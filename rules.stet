@@ -152,6 +152,17 @@ internal spec fn allows(
       or (delivery.repeats is :back_to_back and has_just_received(events, next.replica, message))
   }
 
+  skips_an_echo = payload is :updates
+    and is_echo(events, next)
+    and message is :step(echoed)
+    and any other in 0..events.size {
+      comes_before(payload, delivery.order, events, other, echoed)
+        and events[other].replica == next.replica
+        and not has_received(events, next.replica, other)
+    }
+
+  if skips_an_echo { return false }
+
   match message {
     :step(source)
       if payload is :updates and not is_echo(events, next) => every other in 0..events.size {

@@ -98,6 +98,8 @@ type Lane {
   earlier: Sources = Sources {},
   // The messages that the declared order puts before one that this replica has received.
   overtaken: Sources = Sources {},
+  // With echoes of single updates, this replica's own that haven't come back.
+  unechoed: BitSet = BitSet.new(),
   // The source of this replica's latest step.
   last_source: Source? = none,
 }
@@ -128,6 +130,12 @@ pub type Timeline {
   }
   claim every replica, lane in @lanes {
     describes_lane(lane, @payload, @delivery.order, @events, replica)
+  }
+  claim every replica, lane in @lanes {
+    every step: Int {
+      lane.unechoed.has(step)
+        == (@payload is :updates and @delivery.echoes and is_unechoed(@events, replica, step))
+    }
   }
 
 pub fn Timeline.new(payload: Payload, delivery: Delivery, replicas: Size) -> Timeline {
@@ -236,10 +244,15 @@ pub fn Timeline.refusal(self, event: Event) -> Refusal? {
   }
 
   // An update has to wait for those before it. A state includes those before it, so it needn't
-  // wait, but they can't arrive after it. An echo is like a state in that, since those before it
-  // may never come back.
-  is_in_order = if @payload is :updates and not is_echo {
-    source is :step(at) and lane.updates.has_all(@messages[at].follows.steps)
+  // wait, but they can't arrive after it. An update's echo waits for its author's earlier echoes,
+  // and can be overtaken, since no other replica's update waits for it.
+  is_in_order = if @payload is :updates and source is :step(at) {
+    earlier = @messages[at].follows.steps
+    if is_echo {
+      not lane.overtaken.has(source) and not lane.unechoed.has_any(earlier)
+    } else {
+      lane.updates.has_all(earlier)
+    }
   } else {
     not lane.overtaken.has(source)
   }
@@ -307,10 +320,12 @@ pub fn Timeline.record(edit self, event: Event) fails Refusal {
       message = @messages[sent]
       lane.updates.add_all(message.carries)
       lane.overtaken.add_all(message.follows)
+      lane.unechoed.remove(sent)
       if @delivery.order is :causal { lane.earlier.add_all(message.follows) }
     }
   } else {
     lane.updates.add(at)
+    if @payload is :updates and @delivery.echoes { lane.unechoed.add(at) }
   }
 
   carries = if @payload is :states { copy lane.updates } else { BitSet.of([at]) }
@@ -463,6 +478,12 @@ spec fn is_overtaken(
     rules.comes_before(payload, order, events, step, other)
       and rules.has_received(events, replica, other)
   }
+}
+
+spec fn is_unechoed(events: [Event], replica: Int, step: Int) -> Bool {
+  rules.is_edit(events, step)
+    and events[step].replica == replica
+    and not rules.has_received(events, replica, step)
 }
 
 spec fn first_state_is_earlier(

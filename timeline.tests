@@ -67,10 +67,20 @@ fn echoing(payload: Payload, order: Order, repeats: Repeats, events: [Event]) ->
   timeline
 }
 
-test "an echo may come at once, after other steps, or with no echo before it" {
+test "an echo may come after other steps, but only skips one if it's a state or in any order" {
+  payload = each(Payload.all)
+  order = each(Order.all)
   events = [makes(0), makes(0), gets(1, 0), makes(2), gets(0, 3), makes(0)]
+  timeline = echoing(payload, order, :no_repeats, events)
+  expect timeline.refusal(gets(0, 0)) is none
+  expect timeline.refusal(gets(0, each(1, 5)))
+    == if payload is :states or order is :any_order { none } else { some(Refusal.out_of_order) }
+}
+
+test "an echo may come at once if those before it have come" {
+  events = [makes(0), makes(0), gets(0, 0), makes(2), gets(0, 3), gets(0, 1), makes(0)]
   timeline = echoing(each(Payload.all), each(Order.all), :no_repeats, events)
-  expect timeline.refusal(gets(0, each(0, 1, 5))) is none
+  expect timeline.refusal(gets(0, 6)) is none
 }
 
 test "a first state may come back after its replica's edits, if the type merges" {
@@ -80,15 +90,23 @@ test "a first state may come back after its replica's edits, if the type merges"
     == if payload is :states { none } else { some(Refusal.not_sent) }
 }
 
-test "an echo only comes after a later echo if any order is allowed" {
+test "a state's echo only comes after a later echo if any order is allowed" {
   order = each(Order.all)
-  (payload, echo) = each(
-    (Payload.updates, gets(0, 0)),
-    (Payload.states, gets(0, 0)),
-    (Payload.states, gets_first_state(0, 0)),
-  )
-  timeline = echoing(payload, order, :any_time, [makes(0), makes(0), gets(0, 1)])
+  echo = each(gets(0, 0), gets_first_state(0, 0))
+  timeline = echoing(:states, order, :any_time, [makes(0), makes(0), gets(0, 1)])
   expect (timeline.refusal(echo) == :out_of_order) == (order is not :any_order)
+}
+
+test "in any order, an update's echo may come after a later one" {
+  timeline = echoing(:updates, :any_order, :any_time, [makes(0), makes(0), gets(0, 1)])
+  expect timeline.refusal(gets(0, 0)) is none
+}
+
+test "an echo may be repeated after a reply has ended the others" {
+  events = [makes(0), gets(0, 0), makes(0), gets(1, 0), gets(1, 2), makes(1), gets(0, 5), makes(0)]
+  timeline = echoing(:updates, :causal, :any_time, events)
+  expect timeline.refusal(gets(0, each(2, 7))) == :out_of_order
+  expect timeline.refusal(gets(0, 0)) is none
 }
 
 test "only causal order stops an echo once a reply to it has arrived" {
