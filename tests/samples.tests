@@ -40,6 +40,11 @@ pub fn stock() -> Subject<Int, Int, Int, Int> {
   replicas.applying(zero, buy_or_sell, add_and_send, add, itself)
 }
 
+// A stock of one thing, which offers a refund once two replicas have both sold it.
+pub fn refunding_stock() -> Subject<Int, Int, Int, Int> {
+  replicas.applying(one_in_stock, sell_or_refund, add_and_send, add, itself)
+}
+
 // A register in which the latest write to arrive wins.
 pub fn last_to_arrive() -> Subject<Int, Int, Int, Int> {
   replicas.applying(zero, one_or_two, set_and_send, set, itself)
@@ -51,6 +56,7 @@ pub fn uneven_start() -> Subject<Int, Int, Int, Int> {
 }
 
 fn zero(_replica: Replica) -> Int { 0 }
+fn one_in_stock(_replica: Replica) -> Int { 1 }
 fn ten(_replica: Replica) -> Int { 10 }
 fn own_number(replica: Replica) -> Int { replica }
 fn one(_value: Int) -> List<Int> { [1] }
@@ -62,6 +68,10 @@ fn keep_larger(edit total: Int, other: Int) { total = max(total, other) }
 
 fn buy_or_sell(count: Int) -> List<Int> {
   if count > 0 { [1, -1] } else { [1] }
+}
+
+fn sell_or_refund(count: Int) -> List<Int> {
+  if count > 0 { [-1] } else if count < 0 { [1] } else { [] }
 }
 
 fn add_and_send(edit total: Int, amount: Int) -> Int {
