@@ -1,6 +1,9 @@
 import random
+import ./growth { Growth }
+import ./run { Run }
+import ./tests/expecting
 import ./tests/model
-import ./timeline { Source }
+import ./timeline { Delivery, Order, Source }
 
 test "updates that are linked only by way of a third one aren't concurrent" {
   events = [
@@ -26,6 +29,23 @@ test "two steps are concurrent exactly when the model finds no chain between the
   expect every a in 0..12 {
     every b in 0..12 {
       found.has((a, b)) == (a < b and not model.leads_to(events, a, b))
+    }
+  }
+}
+
+// Reduction leaves few updates that the reported replica lacks, so these histories aren't reduced.
+test "a report of any kind has exactly the model's pairs" {
+  delivery = Delivery { order: each(Order.all), repeats: :no_repeats, echoes: each(false, true) }
+  for seed in 0..1000 {
+    behavior = expecting.random_subject(seed).behavior
+    var growth = Growth.new(Run.new(behavior, delivery, 6), random.new(seed))
+    growth.explore(12, 1) catch found {
+      (replica, named) = match found {
+        :diverged(report) => (report.right, report.concurrent())
+        :mistaken(report) => (report.replica, report.concurrent())
+      }
+
+      expect named == model.concurrent(behavior.payload, found.timeline().events, replica)
     }
   }
 }

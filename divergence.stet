@@ -61,13 +61,14 @@ internal fn of<State: Copy + Owned, Edit: Copy + Owned + Equal, Message: Copy + 
 // Returns the updates that both replicas have, as the positions of the steps that made them.
 pub fn Divergence.updates(self) -> List<Size> { @timeline.updates(@left) }
 
-// Returns the pairs of those updates that were made without knowing of each other, even indirectly.
+// Returns the concurrent pairs among those updates and all that led to them. Two are concurrent if
+// neither led to the other, even indirectly.
 pub fn Divergence.concurrent(self) -> List<(Size, Size)> {
   claim every a: Size, b: Size {
     result.has((a, b))
       == (a < b
-        and rules.has_update(@timeline.payload, @timeline.events, @left, a)
-        and rules.has_update(@timeline.payload, @timeline.events, @left, b)
+        and rules.is_involved(@timeline.payload, @timeline.events, @left, a)
+        and rules.is_involved(@timeline.payload, @timeline.events, @left, b)
         and not rules.leads_to(@timeline.events, a, b))
   }
 

@@ -111,16 +111,9 @@ test "the text names exactly the pairs that the model finds concurrent" (
 ) {
   if histories.diverging(samples.last_to_arrive().behavior, delivery, seed) is some(found) {
     events = playing.events(found.history.steps)
-    updates = model.updates(:updates, events, found.left)
     named = operations(found.history.steps)
-    var expected = List<(Text, Text)>()
-    for a in updates {
-      for b in updates {
-        if a < b and not model.leads_to(events, a, b) { expected.push((named[a], named[b])) }
-      }
-    }
-
-    expect pairs_in("{found}") == expected
+    expect pairs_in("{found}")
+      == model.concurrent(:updates, events, found.left).map(((a, b)) => (named[a], named[b]))
   }
 }
 

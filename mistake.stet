@@ -58,13 +58,14 @@ internal fn of<State: Copy + Owned, Edit: Copy + Owned + Equal, Message: Copy + 
 // Returns the updates that the replica has, as the positions of the steps that made them.
 pub fn Mistake.updates(self) -> List<Size> { @timeline.updates(@replica) }
 
-// Returns the pairs of those updates that were made without knowing of each other, even indirectly.
+// Returns the concurrent pairs among those updates and all that led to them. Two are concurrent if
+// neither led to the other, even indirectly.
 pub fn Mistake.concurrent(self) -> List<(Size, Size)> {
   claim every a: Size, b: Size {
     result.has((a, b))
       == (a < b
-        and rules.has_update(@timeline.payload, @timeline.events, @replica, a)
-        and rules.has_update(@timeline.payload, @timeline.events, @replica, b)
+        and rules.is_involved(@timeline.payload, @timeline.events, @replica, a)
+        and rules.is_involved(@timeline.payload, @timeline.events, @replica, b)
         and not rules.leads_to(@timeline.events, a, b))
   }
 

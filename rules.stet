@@ -67,6 +67,14 @@ internal spec fn has_update(payload: Payload, events: [Event], replica: Int, upd
   }
 }
 
+// Whether this is an update that the replica has, or that led to one that it has.
+internal spec fn is_involved(payload: Payload, events: [Event], replica: Int, update: Int) -> Bool {
+  is_edit(events, update) and any held in 0..events.size {
+    has_update(payload, events, replica, held)
+      and (update == held or leads_to(events, update, held))
+  }
+}
+
 internal spec fn have_same_updates(payload: Payload, events: [Event], a: Int, b: Int) -> Bool {
   every update: Int {
     has_update(payload, events, a, update) == has_update(payload, events, b, update)

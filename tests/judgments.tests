@@ -79,11 +79,8 @@ fn expect_a_true_report<State: Copy + Owned, Edit: Copy + Owned + Equal + Shown,
     shown = playing.views(subject.behavior, found.history)
     expect found.shown == List.filled_by(events.size, at => shown[at + 1][events[at].replica])
 
-    updates = model.updates(payload, events, found.replica)
-    pairs = updates.flat_map(a => updates.map(b => (a, b)))
-    expect found.updates() == updates
-    expect found.concurrent()
-      == pairs.filter(((a, b)) => a < b and not model.leads_to(events, a, b))
+    expect found.updates() == model.updates(payload, events, found.replica)
+    expect found.concurrent() == model.concurrent(payload, events, found.replica)
   }
 }
 

@@ -33,6 +33,17 @@ pub fn updates(payload: Payload, events: [Event], replica: Size) -> List<Size> {
   held
 }
 
+// The concurrent pairs among the updates that a replica holds, and all that led to them.
+pub fn concurrent(payload: Payload, events: [Event], replica: Size) -> List<(Size, Size)> {
+  held = updates(payload, events, replica)
+  involved = List.filled_by(events.size, at => Size(at)).filter(at => {
+    events[at].source is none and held.any(update => at == update or leads_to(events, at, update))
+  })
+
+  pairs = involved.flat_map(a => involved.map(b => (a, b)))
+  pairs.filter(((a, b)) => a < b and not leads_to(events, a, b))
+}
+
 pub fn sender(events: [Event], source: Source) -> Size {
   match source {
     :step(at) => events[at].replica

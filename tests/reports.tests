@@ -32,9 +32,7 @@ fn expect_a_true_report<State: Copy + Owned, Edit: Copy + Owned + Equal + Shown,
     expect views[found.left] == found.left_view and views[found.right] == found.right_view
     expect found.left_view != found.right_view
 
-    pairs = updates.flat_map(a => updates.map(b => (a, b)))
-    expect found.concurrent()
-      == pairs.filter(((a, b)) => a < b and not model.leads_to(events, a, b))
+    expect found.concurrent() == model.concurrent(payload, events, found.left)
 
     expect subject.replay(delivery, found.history) fails :diverged(again) and "{again}" == "{found}"
     expect subject.check(delivery, options) fails :diverged(again) and "{again}" == "{found}"
