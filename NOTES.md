@@ -8,7 +8,8 @@
 3. A reduced history never has an update without those that it depends on, and never an edit that
    my type didn't offer at that point.
 4. The history that I'm shown really happens: if I play it, those replicas show those values.
-5. Operations that are called concurrent really are, and none that are concurrent is left out.
+5. A report names exactly the concurrent pairs among the updates involved: those that its replica
+   has, and all that led to them.
 6. I'm never told that my replicas agree if they disagreed, or, without expectations, if nothing
    was compared.
 7. The same type, conditions and options give the same report every time.

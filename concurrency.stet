@@ -5,6 +5,28 @@ import ./lemmas
 import ./rules
 import ./timeline { Event }
 
+// Returns these updates and all that led to them, oldest first.
+internal fn involved(events: [Event], updates: [Size]) -> List<Size> {
+  claim every step: Size {
+    result.has(step)
+      == (rules.is_edit(events, step)
+        and any update in updates { step == update or rules.leads_to(events, step, update) })
+  }
+
+  leading_to = pasts(events)
+  var steps = BitSet.new()
+  for i, update in updates {
+    invariant every step: Int {
+      steps.has(step)
+        == any done in updates[..i] { step == done or rules.leads_to(events, step, done) }
+    }
+
+    steps.add_all(leading_to[update])
+  }
+
+  steps.list().filter(step => events[step].source is none)
+}
+
 // Returns each pair of these steps of which neither leads to the other, with the earlier one first.
 // A step leads to the later ones on its replica, to those that receive its message, and so on.
 internal fn pairs(events: [Event], steps: [Size]) -> List<(Size, Size)> {

@@ -72,7 +72,7 @@ pub fn Divergence.concurrent(self) -> List<(Size, Size)> {
         and not rules.leads_to(@timeline.events, a, b))
   }
 
-  concurrency.pairs(@timeline.events, @updates())
+  concurrency.pairs(@timeline.events, concurrency.involved(@timeline.events, @updates()))
 }
 
 internal fn Divergence.lanes(self) -> List<Replica> { @timeline.taking_part([@left, @right]) }

@@ -69,7 +69,7 @@ pub fn Mistake.concurrent(self) -> List<(Size, Size)> {
         and not rules.leads_to(@timeline.events, a, b))
   }
 
-  concurrency.pairs(@timeline.events, @updates())
+  concurrency.pairs(@timeline.events, concurrency.involved(@timeline.events, @updates()))
 }
 
 internal fn Mistake.lanes(self) -> List<Replica> { @timeline.taking_part([@replica]) }
