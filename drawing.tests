@@ -197,6 +197,18 @@ test "an empty view isn't drawn like a pair of quotes" {
   expect report_of_texts("", `""`).lines()[1..3] == [`  A shows ""`, `  B shows "\"\""`]
 }
 
+test "a view that isn't composed, or has a braille blank, is drawn unlike its double" {
+  (odd, drawn, plain) = each(
+    ("cafe\u{301}", `"cafe\u0301"`, "caf\u{e9}"),
+    ("\u{e9}e\u{301}", `"\u00e9e\u0301"`, "\u{e9}\u{e9}"),
+    ("a\u{2800}", `"a\u2800"`, "a"),
+    ("\u{e9}\u{2800}", `"é\u2800"`, "\u{e9}"),
+    ("\u{212b}", `"\u212b"`, "\u{c5}"),
+  )
+
+  expect report_of_texts(odd, plain).lines()[1..3] == ["  A shows {drawn}", "  B shows {plain}"]
+}
+
 // What a reader takes a drawn edit or view to be.
 fn read_back(drawn: Str) -> Text {
   if drawn.starts_with(`"`) { json.decode<Text>(drawn) } else { drawn }
