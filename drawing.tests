@@ -1,4 +1,4 @@
-import ./replicas { Delivery, History, Step, Subject }
+import ./replicas { Delivery, History, Step, Subject, Update }
 import ./tests/histories
 import ./tests/model
 import ./tests/playing
@@ -217,6 +217,7 @@ fn read_back(drawn: Str) -> Text {
 fn can_be_seen(c: Char) -> Bool {
   not c.is_unsafe_to_print()
     and not unicode.is_default_ignorable(c)
+    and c != '\u{2800}'
     and (c == ' ' or unicode.category(c) is not :space_separator)
 }
 
@@ -241,6 +242,8 @@ const odd_pieces: List<Text> = [
   "\u{a0}",
   "\u{200e}",
   "\u{202e}",
+  "\u{2800}",
+  "\u{301}",
   "\u{e0001}",
   "語",
 ]
@@ -252,6 +255,47 @@ test "any edit and view can be read back from every part of a report" (picks: Li
   expect read_back(drawn) == text and lines.all(line => line.chars.all(can_be_seen))
   expect lines[6].contains("B makes B1: {drawn}  ") and lines[6].ends_with("  {drawn}")
   expect lines[10] == "A1 (other) is concurrent with B1 ({drawn})."
+}
+
+fn once_edited(updates: [Update<Text>], text: Text) -> Text? {
+  if updates.is_empty() { none } else { text }
+}
+
+fn reject(_text: Text) -> Bool { false }
+
+// Returns how a text is drawn as an edit, a view, an expected view and a rule's name.
+fn drawings(text: Text) -> List<Text> {
+  subject = replicas.applying(no_text, either(_, text, "?"), write_and_send, write, same_text)
+  uses_of_text: List<(Subject<Text, Text, Text, Text>, Text, Text, Text)> = [
+    (subject.with_expected_view(once_edited(_, "?")), text, "A1: ", "  "),
+    (subject.with_expected_view(once_edited(_, "?")), text, "A shows ", "\n"),
+    (subject.with_expected_view(once_edited(_, text)), "?", "should show ", "\n"),
+    (subject.with_rule(text, reject), "?", "the rule ", ".\n"),
+  ]
+
+  strict = Delivery { order: :causal, repeats: :no_repeats }
+  var drawn = List<Text>()
+  for (judged, change, before, after) in uses_of_text {
+    judged.replay(strict, History<Text> { replicas: 1, steps: [:makes(0, change)] }) catch problem {
+      whole = "{problem}"
+      rest = whole.cut_text(before).1 else panic("the report doesn't draw the text")
+      drawn.push(rest.cut_text(after).0)
+    }
+  }
+
+  drawn
+}
+
+// Spellings with the same composed form look alike, so only one of them may be drawn as it is.
+test "a spelling that isn't the composed one is drawn in ASCII, wherever it appears" {
+  for code in 0..=0x10ffff {
+    c = Char.of(u32(code)) else continue
+    for text in ["語{c}", unicode.nfd("語{c}"), "q\u{301}{c}"] {
+      if unicode.nfc(text) == text { continue }
+      drawn = drawings(text)
+      expect drawn.size == 4 and drawn.all(it => it.bytes.is_ascii() and read_back(it) == text)
+    }
+  }
 }
 
 test "a merge says which state it takes" {
