@@ -57,7 +57,8 @@
   merged.
 - An edit or a view is drawn as a JSON string if it's empty, begins with a quote, has space at an
   end or has a character that can't be seen. Each such character is escaped, as in `"a\u200e"`.
-  That goes for an expected view too. A rule's name is always drawn as such a string.
+  The braille blank is one. That goes for an expected view too. A rule's name is always drawn as
+  such a string.
 - A panic in the user's functions ends the check, even if a problem had already been found.
 - Views and edits are compared with `==`. So two views that hold a NaN disagree, and an edit that
   holds one is a panic in `check`, and isn't on offer in `replay`. A view that holds one is never

@@ -185,14 +185,17 @@ fn one_line(text: Str) -> Text {
     and not text.starts_with(`"`)
     and text.trim() == text
     and text.chars.all(is_visible)
+    and is_composed(text)
   if is_plain { text } else { quote(text) }
 }
 
-// Quotes text as JSON, with an escape for each character that can't be seen.
+// Quotes text as JSON, with an escape for each character that can't be seen. Text that isn't
+// composed looks like text that is, so there everything outside ASCII is escaped.
 fn quote(text: Str) -> Text {
+  keeps_unicode = is_composed(text)
   var quoted = ""
   for c in json.quote(text).chars {
-    if is_visible(c) {
+    if is_visible(c) and (keeps_unicode or Int(c) < 0x80) {
       quoted.push_char(c)
     } else {
       for unit in "{c}".to_utf16() { quoted.add("\\u{Int(unit).hex(4)}") }
@@ -202,6 +205,10 @@ fn quote(text: Str) -> Text {
   quoted
 }
 
+fn is_composed(text: Str) -> Bool { unicode.nfc(text) == text }
+
+const braille_blank: Char = '\u{2800}'
+
 fn is_visible(c: Char) -> Bool {
-  unicode.is_printable(c) and not unicode.is_default_ignorable(c)
+  unicode.is_printable(c) and not unicode.is_default_ignorable(c) and c != braille_blank
 }
