@@ -1,6 +1,6 @@
 // A flaw that needs few replicas is soon reported, however many the search used.
 
-import replicas { Delivery, Options }
+import replicas { Delivery, Options, Order }
 import ./timed { Times }
 
 fn reports_a_full_byte() -> Bool {
@@ -17,6 +17,21 @@ fn reports_a_full_byte() -> Bool {
   times.are_within(10, "A count past 255")
 }
 
+// This has both kinds of type and of expectation, in every order. The seeds grow quiet histories
+// and busy ones.
+fn reports_any_flaw() -> Bool {
+  var merged = Times {}, applied = Times {}
+  for seed in 0..6 {
+    delivery = Delivery { order: Order.all[seed % 3], repeats: :no_repeats }
+    options = Options { histories: 1, replicas: 30, edits: 150, seed }
+    merged.report(timed.merged, 120, delivery, options)
+    applied.report(timed.applied, 120, delivery, options)
+    applied.report(timed.capped_with_sum, 120, delivery, options)
+  }
+
+  merged.are_within(20, "Whole states") & applied.are_within(20, "Single updates")
+}
+
 fn main() -> u8 {
-  if reports_a_full_byte() { 0 } else { 1 }
+  if reports_any_flaw() & reports_a_full_byte() { 0 } else { 1 }
 }

@@ -1,7 +1,7 @@
 // Counters that go wrong past a limit, and a way to time their reports. A report is measured
 // against the same search with the limit out of reach, so the machine's speed doesn't matter.
 
-import replicas { Delivery, Options, Problem, Replica, Subject }
+import replicas { Delivery, Options, Problem, Replica, Subject, Update }
 
 pub data Counts { replica: Replica, made: Map<Replica, Int> = Map() }
 
@@ -25,6 +25,32 @@ fn keep_larger(edit counts: Counts, other: Counts) {
 pub fn merged(limit: Int) -> Subject<Counts, Int, Counts, Int> {
   replicas.merging(no_counts, one, count, keep_larger, total)
     .with_rule("at most {limit}", at_most(_, limit))
+}
+
+fn zero(_replica: Replica) -> Int { 0 }
+fn itself(value: Int) -> Int { value }
+fn add(edit value: Int, amount: Int) { value += amount }
+fn add_up_to(edit value: Int, amount: Int, cap: Int) { value = min(value + amount, cap) }
+fn sum(updates: [Update<Int>]) -> Int? { updates.sum(update => update.change) }
+
+fn add_and_send(edit value: Int, amount: Int) -> Int {
+  value += amount
+  amount
+}
+
+// It sends amounts, and has the same rule.
+pub fn applied(limit: Int) -> Subject<Int, Int, Int, Int> {
+  replicas.applying(zero, one, add_and_send, add, itself)
+    .with_rule("at most {limit}", at_most(_, limit))
+}
+
+// It sends amounts, and caps its total when one arrives.
+pub fn capped(limit: Int) -> Subject<Int, Int, Int, Int> {
+  replicas.applying(zero, one, add_and_send, add_up_to(_, _, limit), itself)
+}
+
+pub fn capped_with_sum(limit: Int) -> Subject<Int, Int, Int, Int> {
+  capped(limit).with_expected_view(sum)
 }
 
 pub data Times { reports: Duration = 0s, passes: Duration = 0s }
