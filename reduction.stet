@@ -184,8 +184,9 @@ fn Reduction.play(
 
   // A removal may have left the replicas with different updates, so let them catch up.
   for replica in lanes {
-    while run.timeline.news(replica).first() is some(source) {
-      run.play(history.receiving(replica, source)) catch _ { panic("news is allowed to arrive") }
+    for at in 0..run.steps.size {
+      if not run.timeline.is_news(replica, at) { continue }
+      run.play(:receives(replica, at)) catch _ { panic("the oldest news is allowed to arrive") }
       if finding.bulk_in(run) is some(bulk) { return @if_smaller(run, bulk) }
     }
   }

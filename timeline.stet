@@ -287,17 +287,24 @@ fn Timeline.arrivals(self, replica: Replica, is_news: Bool) -> List<Source> {
 
   held = @lanes[replica].updates
   for at, event in @events {
-    if not sends(@payload, event) { continue }
-
-    // An update only carries itself, and looking up one is quicker than comparing two sets.
-    is_held = if @payload is :updates { held.has(at) } else { held.has_all(@messages[at].carries) }
-    if is_held == is_news { continue }
+    if not sends(@payload, event) or @carries_only(at, held) == is_news { continue }
 
     source = Source.step(at)
     if @refusal(Event { replica, source }) is none { sources.push(source) }
   }
 
   sources
+}
+
+// Whether the step `at` sent a message that would bring a replica an update. The oldest such
+// message may always reach it next.
+pub fn Timeline.is_news(self, replica: Replica, at: Size) -> Bool {
+  sends(@payload, @events[at]) and not @carries_only(at, @lanes[replica].updates)
+}
+
+inline fn Timeline.carries_only(self, at: Size, updates: BitSet) -> Bool {
+  // An update only carries itself, and looking up one is quicker than comparing two sets.
+  if @payload is :updates { updates.has(at) } else { updates.has_all(@messages[at].carries) }
 }
 
 // Adds an event, or fails and changes nothing.

@@ -151,6 +151,10 @@ test "it allows exactly what the model allows" (payload: Payload, delivery: Deli
       has_all =
         timeline.updates(replica).size == timeline.events.count(event => event.source is none)
       expect timeline.news(replica).is_empty() == has_all
+
+      steps = List.filled_by(timeline.events.size, at => Size(at))
+      oldest = steps.find_where(at => timeline.is_news(replica, at))
+      expect timeline.news(replica).first() == oldest.map(at => Source.step(at))
     }
 
     timeline.record(try rng.choice(allowed))
