@@ -18,6 +18,36 @@ internal type Reduction<State: Copy + Owned, Edit: Copy + Owned + Equal, Message
   // A smaller history is never found by loosening the conditions.
   claim every method { @best.timeline().delivery == old @best.timeline().delivery }
 
+// A way in which a history might be made smaller.
+type Cut =
+  // Every cut sheds the replicas that never act. This one does nothing else.
+  | idle_replicas
+  // Those from the first of these positions to the second.
+  | edits(Size, Size)
+  | deliveries(Size, Size)
+  // All of its steps, and the merges of its first state.
+  | replica(Replica)
+  // The second replica takes over those of the first.
+  | hand_over(Replica, Replica)
+  | swap(Replica, Replica)
+
+fn Cut.removes<Edit>(self, at: Size, step: Step<Edit>) -> Bool {
+  match self {
+    :edits(first, last) => first <= at <= last and step is :makes(_, _)
+    :deliveries(first, last) => first <= at <= last and step is not :makes(_, _)
+    :replica(replica) => step.names(replica)
+    :idle_replicas | :hand_over(_, _) | :swap(_, _) => false
+  }
+}
+
+fn Cut.rename(self, replica: Replica) -> Replica {
+  match self {
+    :hand_over(a, b) | :swap(a, b) if replica == a => b
+    :swap(a, b) if replica == b => a
+    else => replica
+  }
+}
+
 // What a step receives when the message that it had received is no longer sent.
 type Fallback =
   // The sender's state after its step before that one, if it has such a step.
@@ -50,7 +80,7 @@ fn Reduction.run_with(edit self, fallbacks: [Fallback]) {
   @fallbacks = fallbacks
   loop {
     before = @best.bulk()
-    _ = @attempt(@steps(), _ => true)  // This sheds the replicas that never act.
+    _ = @attempt(:idle_replicas)
     @remove_steps(edits: true)
     @remove_replicas()
     @remove_steps(edits: false)
@@ -61,22 +91,23 @@ fn Reduction.run_with(edit self, fallbacks: [Fallback]) {
 
 // Removes edits, or else deliveries: first in long runs, and finally one at a time.
 fn Reduction.remove_steps(edit self, edits: Bool) {
-  var length = @positions(edits).size
+  var positions = @positions(edits)
+  var length = positions.size
   while length >= 1 {
     var start = 0
-    loop {
-      positions = @positions(edits)
-      if start >= positions.size { break }
-      removed = Set.of(positions[start..].first_items(length))
-      if not @attempt(@steps(), at => not removed.has(at)) { start += length }
+    while start < positions.size {
+      first = positions[start]
+      last = positions[min(start + length, positions.size) - 1]
+      if @attempt(if edits { :edits(first, last) } else { :deliveries(first, last) }) {
+        positions = @positions(edits)
+      } else {
+        start += length
+      }
     }
 
     length /= 2
   }
 }
-
-// Returns a copy of the best history's steps, since an attempt may replace it.
-fn Reduction.steps(self) -> List<Step<Edit>> { @best.history().steps }
 
 fn Reduction.positions(self, edits: Bool) -> List<Size> {
   var found = List<Size>()
@@ -87,17 +118,12 @@ fn Reduction.positions(self, edits: Bool) -> List<Size> {
   found
 }
 
-// Removes each replica with all of its steps and the merges of its first state, or else has another
-// replica take them over.
+// Removes each replica, or else has another take over its steps.
 fn Reduction.remove_replicas(edit self) {
   for replica in @best.lanes() {
-    steps = @steps()
-    if @attempt(steps, at => not steps[at].names(replica)) { continue }
+    if @attempt(:replica(replica)) { continue }
     for heir in @best.lanes() {
-      if heir != replica
-          and @attempt_renaming(other => if other == replica { heir } else { other }) {
-        break
-      }
+      if heir != replica and @attempt(:hand_over(replica, heir)) { break }
     }
   }
 }
@@ -107,28 +133,15 @@ fn Reduction.remove_replicas(edit self) {
 fn Reduction.rename_replicas(edit self) {
   for a in 0..@best.lanes().size {
     for b in @best.lanes() {
-      if a < b {
-        _ = @attempt_renaming(other => if other == a { b } else if other == b { a } else { other })
-      }
+      if a < b { _ = @attempt(:swap(a, b)) }
     }
   }
 }
 
-fn Reduction.attempt_renaming(edit self, rename: fn(Replica) -> Replica) -> Bool {
-  steps = @best.history().steps.map(step => match step {
-    :makes(replica, change) => Step<Edit>.makes(rename(replica), change)
-    :receives(replica, source) => Step<Edit>.receives(rename(replica), source)
-    :receives_first_state(replica, sender) =>
-      Step<Edit>.receives_first_state(rename(replica), rename(sender))
-  })
-
-  @attempt(steps, _ => true)
-}
-
-// Plays the steps that are kept, and returns true if that gave a new best.
-fn Reduction.attempt(edit self, steps: [Step<Edit>], keeps: fn(Size) -> Bool) -> Bool {
+// Returns true if the cut gave a new best.
+fn Reduction.attempt(edit self, cut: Cut) -> Bool {
   for fallback in copy @fallbacks {
-    @best = @play(steps, keeps, fallback) else continue
+    @best = @play(cut, fallback) else continue
     return true
   }
 
@@ -137,17 +150,19 @@ fn Reduction.attempt(edit self, steps: [Step<Edit>], keeps: fn(Size) -> Bool) ->
 
 // Plays the steps that are kept, as far as they're still possible, until they show a problem.
 // Returns it if it's smaller than the best.
-fn Reduction.play(
-  self,
-  steps: [Step<Edit>],
-  keeps: fn(Size) -> Bool,
-  fallback: Fallback,
-) -> Finding<Edit, View>? {
+fn Reduction.play(self, cut: Cut, fallback: Fallback) -> Finding<Edit, View>? {
   claim if result is some(found) { found.timeline().delivery == @best.timeline().delivery }
+
+  steps = @best.history().steps.map(step => match step {
+    :makes(replica, change) => Step<Edit>.makes(cut.rename(replica), change)
+    :receives(replica, source) => Step<Edit>.receives(cut.rename(replica), source)
+    :receives_first_state(replica, sender) =>
+      Step<Edit>.receives_first_state(cut.rename(replica), cut.rename(sender))
+  })
 
   var lanes = List<Replica>()
   for at, step in steps {
-    if not keeps(at) { continue }
+    if cut.removes(at, step) { continue }
     _ = lanes.push_unique(step.event().replica)
 
     // It takes no step to send a first state.
@@ -172,7 +187,7 @@ fn Reduction.play(
 
   for at, step in steps {
     replica = step.event().replica
-    is_played = keeps(at) and play_if_possible(edit run, step, stand_ins)
+    is_played = not cut.removes(at, step) and play_if_possible(edit run, step, stand_ins)
     if is_played {
       if finding.bulk_in(run) is some(bulk) { return @if_smaller(run, bulk) }
       latest[replica] = :step(run.steps.size - 1)
