@@ -14,6 +14,8 @@ internal type Reduction<State: Copy + Owned, Edit: Copy + Owned + Equal, Message
   pub readonly best: Finding<Edit, View>,
   // What each attempt tries in turn. An older state may keep a flaw in view, or hide it.
   fallbacks: List<Fallback> = [],
+  // What has failed to make `best` smaller, and would only fail again.
+  tried: Set<(Cut, Fallback)> = Set(),
 }
   // A smaller history is never found by loosening the conditions.
   claim every method { @best.timeline().delivery == old @best.timeline().delivery }
@@ -141,7 +143,9 @@ fn Reduction.rename_replicas(edit self) {
 // Returns true if the cut gave a new best.
 fn Reduction.attempt(edit self, cut: Cut) -> Bool {
   for fallback in copy @fallbacks {
+    if not @tried.add((cut, fallback)) { continue }
     @best = @play(cut, fallback) else continue
+    @tried.clear()
     return true
   }
 
