@@ -78,21 +78,33 @@ internal fn Reduction.run(edit self) {
   }
 }
 
+// A full round plays the history about twice for each of its steps. So it waits until a quick one
+// can do no more, which often leaves far fewer replicas and steps.
 fn Reduction.run_with(edit self, fallbacks: [Fallback]) {
   @fallbacks = fallbacks
-  loop {
-    before = @best.bulk()
-    _ = @attempt(:idle_replicas)
-    @remove_steps(edits: true)
-    @remove_replicas()
-    @remove_steps(edits: false)
-    @rename_replicas()
-    if @best.bulk() == before { return }
-  }
+  while @round(is_quick: true) or @round(is_quick: false) {}
+}
+
+// Tries each kind of cut, and returns true if any gave a new best.
+fn Reduction.round(edit self, is_quick: Bool) -> Bool {
+  before = @best.bulk()
+  _ = @attempt(:idle_replicas)
+  @remove_steps(is_quick, edits: true)
+  @remove_replicas()
+  @remove_steps(is_quick, edits: false)
+  @rename_replicas()
+  @best.bulk() != before
+}
+
+// Whether so many attempts would take long enough to put them off for a full round. That isn't done
+// lightly, since edits matter most, and one can get harder to remove once a replica has gone.
+fn Reduction.would_be_slow(self, attempts: Int) -> Bool {
+  whole = @best.history()
+  attempts > 32 and attempts * whole.steps.size * whole.replicas > 400_000
 }
 
 // Removes edits, or else deliveries: first in long runs, and finally one at a time.
-fn Reduction.remove_steps(edit self, edits: Bool) {
+fn Reduction.remove_steps(edit self, is_quick: Bool, edits: Bool) {
   var positions = @positions(edits)
   var length = positions.size
   while length >= 1 {
@@ -102,6 +114,8 @@ fn Reduction.remove_steps(edit self, edits: Bool) {
       last = positions[min(start + length, positions.size) - 1]
       if @attempt(if edits { :edits(first, last) } else { :deliveries(first, last) }) {
         positions = @positions(edits)
+      } else if is_quick and @would_be_slow(positions.size / length) {
+        break
       } else {
         start += length
       }

@@ -284,6 +284,23 @@ test "a history is fully reduced, whichever pairs of states a merge is wrong for
   }
 }
 
+// This is long enough that quick rounds pass over the few edits that can go.
+test "a long history loses a single needless edit, wherever that is" {
+  var steps = List.filled(700, Step<Int>.makes(0, 1))
+  steps.insert(each(1, 350, 699), :makes(0, 0))
+  subject =
+    counts.cleared_by_empty_with_idle_edit().with_rule("below 700", expecting.at_most(_, 699))
+  subject.replay(strict, History { replicas: 1, steps }) catch :broken_rule(found, _) {
+    var reduction = Reduction.new(subject.behavior, :mistaken(found))
+    expect reduction.would_be_slow(steps.size)
+    reduction.run()
+    expect reduction.best.history().steps == List.filled(700, Step<Int>.makes(0, 1))
+    return
+  }
+
+  panic("the history has to break the rule")
+}
+
 test "no further removal keeps a problem of any kind in a reduced history" (
   delivery: Delivery,
   seed: Int,
