@@ -1,0 +1,30 @@
+// A flaw that needs thousands of edits is reported in seconds.
+
+import replicas { Delivery, Options }
+import ./timed { Times }
+
+const strict = Delivery { order: :causal, repeats: :no_repeats }
+
+fn reports_a_cap() -> Bool {
+  var times = Times {}
+  problem = times.report(timed.capped, 2048, strict, Options { histories: 10, edits: 2500 })
+  is_smallest =
+    problem is :diverged(found) and found.history.replicas == 2 and found.history.steps.size == 4098
+  if not is_smallest { panic("two replicas disagree once each edit has arrived") }
+  times.are_within(15, "A cap of 2,048")
+}
+
+fn reports_a_wrong_sum() -> Bool {
+  var times = Times {}
+  options = Options { histories: 10, edits: 1250 }
+  is_smallest = times.report(timed.capped_with_sum, 1024, strict, options)
+      is :wrong_view(found, 1025)
+    and found.history.replicas == 2
+    and found.view == 1024
+  if not is_smallest { panic("one of two replicas shows the cap") }
+  times.are_within(80, "A cap of 1,024, with the sum")
+}
+
+fn main() -> u8 {
+  if reports_a_cap() & reports_a_wrong_sum() { 0 } else { 1 }
+}
