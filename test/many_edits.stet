@@ -1,6 +1,6 @@
 // A flaw that needs thousands of edits is reported in seconds.
 
-import replicas { Delivery, Options }
+import replicas { Delivery, Options, Order }
 import ./timed { Times }
 
 const strict = Delivery { order: :causal, repeats: :no_repeats }
@@ -25,6 +25,21 @@ fn reports_a_wrong_sum() -> Bool {
   times.are_within(80, "A cap of 1,024, with the sum")
 }
 
+// This has both kinds of type and of expectation, in every order.
+fn reports_any_flaw() -> Bool {
+  var ruled = Times {}, summed = Times {}
+  for seed, order in Order.all {
+    delivery = Delivery { ..strict, order }
+    options = Options { histories: 4, edits: 640, seed }
+    ruled.report(timed.merged, 512, delivery, options)
+    ruled.report(timed.applied, 512, delivery, options)
+    summed.report(timed.merged_with_sum, 512, delivery, options)
+    summed.report(timed.capped_with_sum, 512, delivery, options)
+  }
+
+  ruled.are_within(15, "Rules") & summed.are_within(80, "Expected views")
+}
+
 fn main() -> u8 {
-  if reports_a_cap() & reports_a_wrong_sum() { 0 } else { 1 }
+  if reports_any_flaw() & reports_a_cap() & reports_a_wrong_sum() { 0 } else { 1 }
 }

@@ -53,6 +53,10 @@ pub fn capped_with_sum(limit: Int) -> Subject<Int, Int, Int, Int> {
   capped(limit).with_expected_view(sum)
 }
 
+pub fn merged_with_sum(limit: Int) -> Subject<Counts, Int, Counts, Int> {
+  merged(limit).with_expected_view(sum)
+}
+
 pub data Times { reports: Duration = 0s, passes: Duration = 0s }
 
 // Times a counter's report, which has to have just one edit too many, and its pass.
