@@ -2,6 +2,7 @@
 
 import ./expectations { Expectations, Rejection, Update }
 import ./history { Step }
+import ./holdings { Holdings }
 import ./lemmas
 import ./rules
 import ./timeline { Delivery, Payload, Refusal, Replica, Timeline }
@@ -45,9 +46,9 @@ internal type Run<State: Copy + Owned, Edit: Copy + Owned + Equal, Message: Copy
   pub readonly steps: List<Step<Edit>> = [],
   sent: List<Message?> = [],
   pub readonly shown: List<View> = [],
-  // These are only kept if there's an expected view: the update that each step made, if any, and
-  // what the replicas that are judged at this point should show.
-  made: List<Update<Edit>?> = [],
+  // These are only kept if there's an expected view: what it's given for each replica, and what the
+  // replicas that are judged at this point should show.
+  held: Holdings<Edit>,
   expected: View? = none,
   // All replicas are judged at the start, and from then on it's the latest step's.
   pub readonly rejection: Rejection<View>? = none,
@@ -59,13 +60,16 @@ internal type Run<State: Copy + Owned, Edit: Copy + Owned + Equal, Message: Copy
   // Each replica has a state and a view.
   claim @states.size == @timeline.replicas() and @views.size == @states.size
 
-  // Nothing is expected without an expected view. With one, each edit has its update.
+  // Nothing is expected without an expected view. With one, each edit has its update, and each
+  // replica's list has an item for each update that it has, and no other.
   claim if @behavior.expectations.view is none {
     @expected is none
   } else {
-    @made.size == @steps.size
+    @held.made.size == @steps.size
+      and @held.replicas.size == @states.size
+      and @held.describe(@timeline.payload, @timeline.events)
   }
-  claim every at, made in @made { at < @steps.size and is_made_by(made, @steps[at]) }
+  claim every at, made in @held.made { at < @steps.size and is_made_by(made, @steps[at]) }
 
   claim if @behavior.expectations.is_empty() { @rejection is none }
   claim if @rejection is some(found) and found.reason is :should_show(expected) {
@@ -146,6 +150,7 @@ internal fn Run.new(
   states = List.filled_by(replicas, replica => behavior.start(replica))
   views = states.map(state => behavior.view(state))
   timeline = Timeline(behavior.payload, delivery, replicas)
+  held = Holdings<Edit>.new(if behavior.expectations.view is none { 0 } else { replicas })
   expected = if behavior.expectations.view is some(expected_view) {
     expected_view([])
   } else {
@@ -153,7 +158,7 @@ internal fn Run.new(
   }
 
   rejection = behavior.expectations.judge(expected, views, 0)
-  run = Run { behavior, timeline, states, views, expected, rejection }
+  run = Run { behavior, timeline, states, views, held, expected, rejection }
   reach(proof_only(run.is_sound()))
   run
 }
@@ -197,7 +202,7 @@ internal fn Run.play(edit self, step: Step<Edit>) fails Refusal {
   }
 
   claim if succeeds and @behavior.expectations.view is some(expected_view) {
-    identical(@expected, expected_view(@updates(step.event().replica)))
+    identical(@expected, expected_view(@held.replicas[step.event().replica].updates))
   }
 
   // This is a condition and not a `proved require`, which importers would have to prove again.
@@ -208,7 +213,6 @@ internal fn Run.play(edit self, step: Step<Edit>) fails Refusal {
   event = step.event()
   if @timeline.refusal(event) is some(refusal) { fail refusal }
   if step is :makes(replica, change) and not @offered(replica).has(change) { fail :not_offered }
-  update = if @behavior.expectations.view is none { none } else { @next_update(step) }
   @timeline.record(event)
 
   edit state = @states[event.replica]
@@ -231,8 +235,8 @@ internal fn Run.play(edit self, step: Step<Edit>) fails Refusal {
   @sent.push(sent)
   @shown.push(view)
   if @behavior.expectations.view is some(expected_view) {
-    @made.push(update)
-    @expected = expected_view(@updates(event.replica))
+    @held.follow(step, @timeline)
+    @expected = expected_view(@held.replicas[event.replica].updates)
   }
 
   if not @behavior.expectations.is_empty() {
@@ -242,23 +246,6 @@ internal fn Run.play(edit self, step: Step<Edit>) fails Refusal {
 
   proof lemmas.others_keep_their_updates(@timeline.payload, (old self).timeline.events, event)
   reach(proof_only(@is_sound()))
-}
-
-// Returns the list that the expected view is given for a replica.
-fn Run.updates(self, replica: Replica) -> List<Update<Edit>> {
-  // It has an item for each update that the replica has, and no other.
-  spec held = @timeline.updates(replica)
-  claim result.size == held.size
-  claim every i, update in result { is_made_by(update, @steps[held[i]]) }
-
-  @timeline.updates(replica).map(at => @made[at] else panic("an update is made by an edit"))
-}
-
-// Returns the update that a step is about to make, if it's an edit.
-fn Run.next_update(self, step: Step<Edit>) -> Update<Edit>? {
-  :makes(author, change) = step else return none
-  had = @updates(author).map(update => update.id())
-  Update { author, number: 1 + had.count(id => id.author == author), change, had: Frozen.of(had) }
 }
 
 // Returns the replica of the latest step. Only its view can have changed since the step before.
