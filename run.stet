@@ -211,7 +211,7 @@ internal fn Run.play(edit self, step: Step<Edit>) fails Refusal {
   claim if (old self).has_current_views() { @has_current_views() }
 
   event = step.event()
-  if @timeline.refusal(event) is some(refusal) { fail refusal }
+  if event.replica >= @states.size { fail :no_such_replica }
   if step is :makes(replica, change) and not @offered(replica).has(change) { fail :not_offered }
   @timeline.record(event)
 

@@ -83,12 +83,12 @@ fn Sources.add_all(edit self, other: Sources) {
   @first_states.add_all(other.first_states)
 }
 
-// What a step sent.
+// What a step sent. It's empty if the step sent nothing.
 type Message {
-  // The updates that it brings.
-  carries: BitSet,
+  // The updates that a state brings. An update only brings itself, which needs no set.
+  carries: BitSet = BitSet.new(),
   // The messages that the declared order puts before it.
-  follows: Sources,
+  follows: Sources = Sources {},
 }
 
 type Lane {
@@ -126,7 +126,9 @@ pub type Timeline {
   // The sets say what the events do.
   claim @messages.size == @events.size
   claim every at, message in @messages {
-    describes_message(message, @payload, @delivery.order, @events[..at + 1])
+    if rules.is_message(@payload, @events, at) {
+      describes_message(message, @payload, @delivery.order, @events[..at + 1])
+    }
   }
   claim every replica, lane in @lanes {
     describes_lane(lane, @payload, @delivery.order, @events, replica)
@@ -303,7 +305,6 @@ pub fn Timeline.is_news(self, replica: Replica, at: Size) -> Bool {
 }
 
 inline fn Timeline.carries_only(self, at: Size, updates: BitSet) -> Bool {
-  // An update only carries itself, and looking up one is quicker than comparing two sets.
   if @payload is :updates { updates.has(at) } else { updates.has_all(@messages[at].carries) }
 }
 
@@ -325,7 +326,11 @@ pub fn Timeline.record(edit self, event: Event) fails Refusal {
     // A first state carries no update, and follows no message.
     if source is :step(sent) {
       message = @messages[sent]
-      lane.updates.add_all(message.carries)
+      match @payload {
+        :updates => lane.updates.add(sent)
+        :states => lane.updates.add_all(message.carries)
+      }
+
       lane.overtaken.add_all(message.follows)
       lane.unechoed.remove(sent)
       if @delivery.order is :causal { lane.earlier.add_all(message.follows) }
@@ -335,8 +340,12 @@ pub fn Timeline.record(edit self, event: Event) fails Refusal {
     if @payload is :updates and @delivery.echoes { lane.unechoed.add(at) }
   }
 
-  carries = if @payload is :states { copy lane.updates } else { BitSet.of([at]) }
-  @messages.push(Message { carries, follows: lane.earlier })
+  @messages.push(match @payload {
+    :states => Message { carries: lane.updates, follows: lane.earlier }
+    :updates if event.source is none => Message { follows: lane.earlier }
+    :updates => Message {}
+  })
+
   if sends(@payload, event) and @delivery.order is not :any_order { lane.earlier.add(:step(at)) }
   @events.push(event)
 
@@ -417,9 +426,8 @@ spec fn describes_message(
     })
     and every step: Int {
       message.follows.steps.has(step) == rules.comes_before(payload, order, events, step, at)
-        and message.carries.has(step) == match payload {
-          :updates => step == at
-          :states => rules.has_update(payload, events, events[at].replica, step)
+        and if payload is :states {
+          message.carries.has(step) == rules.has_update(payload, events, events[at].replica, step)
         }
     }
 }
