@@ -142,18 +142,19 @@ fn concurrent_updates<Edit: Shown>(
 ) -> Text {
   if pairs.is_empty() { return "No concurrent updates are involved." }
 
+  // An update may be in thousands of pairs, so it's only worded once.
+  operations = List.filled_by(steps.size, at => {
+    :makes(_, change) = steps[at] else return ""
+    "{update_name(timeline, at)} ({one_line("{change}")})"
+  })
+
   var lines = List<Text>()
   for group in pairs.chunks_by(pair => pair.0) {
-    others = group.map(pair => operation(timeline, steps, pair.1)).join(", ")
-    lines.push("{operation(timeline, steps, group[0].0)} is concurrent with {others}.")
+    others = group.map(pair => operations[pair.1]).join(", ")
+    lines.push("{operations[group[0].0]} is concurrent with {others}.")
   }
 
   lines.join("\n")
-}
-
-fn operation<Edit: Shown>(timeline: Timeline, steps: [Step<Edit>], update: Size) -> Text {
-  :makes(_, change) = steps[update] else panic("an update is made by an edit")
-  "{update_name(timeline, update)} ({one_line("{change}")})"
 }
 
 // Names replicas as a spreadsheet names columns: A to Z, and then AA.
