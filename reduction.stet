@@ -16,9 +16,12 @@ internal type Reduction<State: Copy + Owned, Edit: Copy + Owned + Equal, Message
   fallbacks: List<Fallback> = [],
   // What has failed to make `best` smaller, and would only fail again.
   tried: Set<(Cut, Fallback)> = Set(),
+  // The first steps of `best`, already played. Cuts work along it, and leave those alone.
+  opening: Run<State, Edit, Message, View>? = none,
 }
   // A smaller history is never found by loosening the conditions.
   claim every method { @best.timeline().delivery == old @best.timeline().delivery }
+  claim if @opening is some(run) { run.timeline.delivery == @best.timeline().delivery }
 
 // A way in which a history might be made smaller.
 type Cut =
@@ -160,6 +163,7 @@ fn Reduction.attempt(edit self, cut: Cut) -> Bool {
     if not @tried.add((cut, fallback)) { continue }
     @best = @play(cut, fallback) else continue
     @tried.clear()
+    @opening = none
     return true
   }
 
@@ -168,7 +172,7 @@ fn Reduction.attempt(edit self, cut: Cut) -> Bool {
 
 // Plays the steps that are kept, as far as they're still possible, until they show a problem.
 // Returns it if it's smaller than the best.
-fn Reduction.play(self, cut: Cut, fallback: Fallback) -> Finding<Edit, View>? {
+fn Reduction.play(edit self, cut: Cut, fallback: Fallback) -> Finding<Edit, View>? {
   claim if result is some(found) { found.timeline().delivery == @best.timeline().delivery }
 
   steps = @best.history().steps.map(step => match step {
@@ -194,7 +198,8 @@ fn Reduction.play(self, cut: Cut, fallback: Fallback) -> Finding<Edit, View>? {
   // come to disagree with one that takes no part, so a disagreement keeps a second one.
   fewest = if @best.timeline().delivery.echoes and @best is :diverged(_) { 2 } else { 1 }
   replicas = max(fewest, 1 + (lanes.max() else @best.replica()))
-  var run = Run.new(@behavior, @best.timeline().delivery, replicas)
+  unchanged = if cut is :edits(first, _) | :deliveries(first, _) { first } else { 0 }
+  var run = @played_up_to(unchanged, replicas)
   if finding.bulk_in(run) is some(bulk) { return @if_smaller(run, bulk) }
 
   // For each of the old steps, the message that takes the place of its own, if any.
@@ -205,6 +210,12 @@ fn Reduction.play(self, cut: Cut, fallback: Fallback) -> Finding<Edit, View>? {
 
   for at, step in steps {
     replica = step.event().replica
+    if at < unchanged {
+      latest[replica] = :step(at)
+      stand_ins.push(latest[replica])
+      continue
+    }
+
     is_played = not cut.removes(at, step) and play_if_possible(edit run, step, stand_ins)
     if is_played {
       if finding.bulk_in(run) is some(bulk) { return @if_smaller(run, bulk) }
@@ -225,6 +236,27 @@ fn Reduction.play(self, cut: Cut, fallback: Fallback) -> Finding<Edit, View>? {
   }
 
   none
+}
+
+// Returns a run of the best history's first `count` steps.
+fn Reduction.played_up_to(
+  edit self,
+  count: Size,
+  replicas: Size,
+) -> Run<State, Edit, Message, View> {
+  claim result.timeline.delivery == @best.timeline().delivery
+
+  var run = match @opening.take() {
+    some(kept) if kept.timeline.replicas() == replicas and kept.steps.size <= count => kept
+    else => Run.new(@behavior, @best.timeline().delivery, replicas)
+  }
+
+  for step in @best.history().steps[run.steps.size..count] {
+    run.play(step) catch _ { panic("the best history is allowed") }
+  }
+
+  if count > 0 { @opening = run }
+  run
 }
 
 // A report copies its whole run, and most attempts are no smaller, so they're measured first.
