@@ -71,11 +71,14 @@ internal fn Growth.explore(edit self, edits: Size, orders: Size) fails Finding<E
   // Even a history with no edits has first states to deliver.
   if edits == 0 { @deliver_old_news() }
 
-  branch = copy @run
-  for _ in 0..orders {
-    @run = branch
+  // The last order needs no copy to come back to.
+  for _ in 1..orders {
+    branch = copy @run
     @deliver_everything()
+    @run = branch
   }
+
+  if orders > 0 { @deliver_everything() }
 }
 
 fn Growth.none_some_or_all(edit self, most: Size) -> Size {
