@@ -64,7 +64,6 @@ internal fn Holdings.follow(edit self, step: Step<Edit>, timeline: Timeline) {
   }
 
   prove timeline.events == before + [step.event()]
-  proof lemmas.others_keep_their_updates(timeline.payload, before, step.event())
   proof lemmas.received_after(before, step.event())
   proof lemmas.heard_after(before, step.event())
 }
