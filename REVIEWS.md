@@ -1,8 +1,8 @@
 # Reviews
 
 Each review describes the commit that it names. Since then, the second one's bug and gap 1 have been
-fixed, and its gap 2 takes far less time. Of the first one's gaps, 1 is fixed, and so is 7 apart from
-the NaN. The owner has settled 2 and 4 as they are.
+fixed, and its gap 2 takes far less time. Of the first one's gaps, 1 is fixed, and so is 7 apart
+from the NaN. The owner has settled 2 and 4 as they are.
 
 ## 2027-01-07, after echoes (c855345)
 **No bug was found.**
