@@ -1,11 +1,11 @@
 import ./replicas { Delivery, History, Step, Subject, Update }
+import ./tests/helpers { loose, strict }
 import ./tests/histories
 import ./tests/model
 import ./tests/playing
 import ./tests/samples
 
 fn report(subject: Subject<Int, Int, Int, Int>, count: Int, steps: [Step<Int>]) -> Text {
-  loose = Delivery { order: :any_order, repeats: :any_time }
   subject.replay(loose, History { replicas: count, steps }) catch problem { return "{problem}" }
   "agreed"
 }
@@ -144,7 +144,6 @@ test "an odd edit or view is quoted wherever it's drawn" {
     steps: [:makes(0, "a\nb"), :makes(1, "tea "), :receives(1, 0), :receives(0, 1)],
   }
 
-  strict = Delivery { order: :causal, repeats: :no_repeats }
   expect subject.replay(strict, crossed) fails :diverged(found) and "{found}" == """
     A and B have the same updates (A1, B1), but disagree.
       A shows "tea "
@@ -170,9 +169,7 @@ fn report_of_texts(a: Text, b: Text) -> Text {
     steps: [:makes(0, b), :makes(1, a), :receives(1, 0), :receives(0, 1)],
   }
 
-  subject.replay(Delivery { order: :causal, repeats: :no_repeats }, crossed) catch problem {
-    return "{problem}"
-  }
+  subject.replay(strict, crossed) catch problem { return "{problem}" }
 
   "agreed"
 }
@@ -273,7 +270,6 @@ fn drawings(text: Text) -> List<Text> {
     (subject.with_rule(text, reject), "?", "the rule ", ".\n"),
   ]
 
-  strict = Delivery { order: :causal, repeats: :no_repeats }
   var drawn = List<Text>()
   for (judged, change, before, after) in uses_of_text {
     judged.replay(strict, History<Text> { replicas: 1, steps: [:makes(0, change)] }) catch problem {

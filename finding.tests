@@ -1,10 +1,9 @@
 import ./history { Step }
 import ./replicas { Subject }
+import ./tests/helpers { loose }
 import ./tests/samples
-import ./timeline { Delivery }
 
 fn bulk_of(subject: Subject<Int, Int, Int, Int>, steps: [Step<Int>]) -> Bulk {
-  loose = Delivery { order: :any_order, repeats: :any_time }
   subject.replay(loose, History { replicas: 3, steps }) catch :diverged(found) {
     return Finding.diverged(found).bulk()
   }

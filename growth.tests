@@ -3,6 +3,7 @@ import ./expectations { Expectations }
 import ./history { History }
 import ./run { Behavior }
 import ./tests/expecting
+import ./tests/helpers { loose, strict }
 import ./tests/judging
 import ./tests/model
 import ./tests/playing
@@ -42,7 +43,6 @@ test "a history is allowed by the model, and ends with every update everywhere" 
 
 // Returns some conditions, and those that are just stricter in one way.
 fn each_loosening() -> (Delivery, Delivery) {
-  strict = Delivery { order: :causal, repeats: :no_repeats }
   each(
     (Delivery { ..strict, order: :per_sender }, strict),
     (Delivery { ..strict, order: :any_order }, Delivery { ..strict, order: :per_sender }),
@@ -91,7 +91,6 @@ test "each first state reaches each other replica, when it has any number of upd
 }
 
 test "first states are delivered even in histories with no edits" {
-  strict = Delivery { order: :causal, repeats: :no_repeats }
   expect any seed in 0..10 {
     grown(:states, strict, seed, edits: 0).timeline.events.any(is_first_state)
   }
@@ -154,8 +153,7 @@ fn sources(events: [Event], replica: Replica) -> List<Size> {
 test "any waiting update may be the next to arrive, and any old one may come again" {
   var firsts = Set<Int>(), lasts = Set<Int>()
   for seed in 0..3000 {
-    events =
-      grown(:updates, Delivery { order: :any_order, repeats: :any_time }, seed).timeline.events
+    events = grown(:updates, loose, seed).timeline.events
     arrived = sources(events, 0)
     oldest_first = Set.of(arrived).keys().sorted()
     if oldest_first.size < 5 { continue }
@@ -170,7 +168,6 @@ test "any waiting update may be the next to arrive, and any old one may come aga
 
 test "some histories are all offline, and in some every replica hears of each edit before the next" {
   payload = each(Payload.all)
-  strict = Delivery { order: :causal, repeats: :no_repeats }
   histories = List.filled_by(100, seed => grown(payload, strict, seed).timeline.events)
   expect histories.any(events => events[..5].all(event => event.source is none))
   expect histories.any(events => every at, event in events {

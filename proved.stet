@@ -6,7 +6,7 @@ import ./rules {
   has_heard, has_heard_from, has_received, has_received_first_state, has_update, is_edit,
   is_message, leads_to,
 }
-import ./timeline { Delivery, Event, Payload, Timeline }
+import ./timeline { Delivery, Event, Timeline }
 
 // Without repeats, no message reaches a replica twice, whether it's a first state or a step sent
 // it.

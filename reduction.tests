@@ -4,6 +4,7 @@ import ./history { History }
 import ./replicas { Subject }
 import ./tests/counts { Counts }
 import ./tests/expecting
+import ./tests/helpers { loose, strict }
 import ./tests/histories
 import ./tests/lists
 import ./tests/registers
@@ -11,8 +12,6 @@ import ./tests/samples
 import ./tests/sets
 import ./tests/tallies
 import ./timeline { Delivery }
-
-const strict = Delivery { order: :causal, repeats: :no_repeats }
 
 fn reduced<State: Copy + Owned, Edit: Copy + Owned + Equal + Shown, Message: Copy + Owned, View: Copy + Owned + Equal + Shown>(
   subject: Subject<State, Edit, Message, View>,
@@ -277,7 +276,7 @@ test "no further removal keeps a reduced history diverging" (delivery: Delivery,
 
 // A flaw that only shows for a few pairs of states is lost by the slightest change to a history.
 test "a history is fully reduced, whichever pairs of states a merge is wrong for" {
-  conditions = each(strict, Delivery { order: :any_order, repeats: :any_time })
+  conditions = each(strict, loose)
   delivery = Delivery { ..conditions, echoes: each(false, true) }
   for seed in 0..2000 {
     expect_a_full_reduction(counts.counter(counts.are_unlucky(_, _, seed)), delivery, seed)

@@ -8,8 +8,14 @@ fn gets_first_state(replica: Replica, sender: Replica) -> Event {
   Event { replica, source: :first_state(sender) }
 }
 
-fn after(payload: Payload, order: Order, repeats: Repeats, events: [Event]) -> Timeline {
-  var timeline = Timeline(payload, Delivery { order, repeats }, 3)
+fn after(
+  payload: Payload,
+  order: Order,
+  repeats: Repeats,
+  events: [Event],
+  echoes: Bool = false,
+) -> Timeline {
+  var timeline = Timeline(payload, Delivery { order, repeats, echoes }, 3)
   for event in events { timeline.record(event) }
   timeline
 }
@@ -61,17 +67,11 @@ test "a replica only receives what another one has sent" {
   expect timeline.refusal(makes(3)) == :no_such_replica
 }
 
-fn echoing(payload: Payload, order: Order, repeats: Repeats, events: [Event]) -> Timeline {
-  var timeline = Timeline(payload, Delivery { order, repeats, echoes: true }, 3)
-  for event in events { timeline.record(event) }
-  timeline
-}
-
 test "an echo may come after other steps, but only skips one if it's a state or in any order" {
   payload = each(Payload.all)
   order = each(Order.all)
   events = [makes(0), makes(0), gets(1, 0), makes(2), gets(0, 3), makes(0)]
-  timeline = echoing(payload, order, :no_repeats, events)
+  timeline = after(payload, order, :no_repeats, events, echoes: true)
   expect timeline.refusal(gets(0, 0)) is none
   expect timeline.refusal(gets(0, each(1, 5)))
     == if payload is :states or order is :any_order { none } else { some(Refusal.out_of_order) }
@@ -79,13 +79,13 @@ test "an echo may come after other steps, but only skips one if it's a state or 
 
 test "an echo may come at once if those before it have come" {
   events = [makes(0), makes(0), gets(0, 0), makes(2), gets(0, 3), gets(0, 1), makes(0)]
-  timeline = echoing(each(Payload.all), each(Order.all), :no_repeats, events)
+  timeline = after(each(Payload.all), each(Order.all), :no_repeats, events, echoes: true)
   expect timeline.refusal(gets(0, 6)) is none
 }
 
 test "a first state may come back after its replica's edits, if the type merges" {
   payload = each(Payload.all)
-  timeline = echoing(payload, each(Order.all), :no_repeats, [makes(0)])
+  timeline = after(payload, each(Order.all), :no_repeats, [makes(0)], echoes: true)
   expect timeline.refusal(gets_first_state(0, 0))
     == if payload is :states { none } else { some(Refusal.not_sent) }
 }
@@ -93,18 +93,18 @@ test "a first state may come back after its replica's edits, if the type merges"
 test "a state's echo only comes after a later echo if any order is allowed" {
   order = each(Order.all)
   echo = each(gets(0, 0), gets_first_state(0, 0))
-  timeline = echoing(:states, order, :any_time, [makes(0), makes(0), gets(0, 1)])
+  timeline = after(:states, order, :any_time, [makes(0), makes(0), gets(0, 1)], echoes: true)
   expect (timeline.refusal(echo) == :out_of_order) == (order is not :any_order)
 }
 
 test "in any order, an update's echo may come after a later one" {
-  timeline = echoing(:updates, :any_order, :any_time, [makes(0), makes(0), gets(0, 1)])
+  timeline = after(:updates, :any_order, :any_time, [makes(0), makes(0), gets(0, 1)], echoes: true)
   expect timeline.refusal(gets(0, 0)) is none
 }
 
 test "an echo may be repeated after a reply has ended the others" {
   events = [makes(0), gets(0, 0), makes(0), gets(1, 0), gets(1, 2), makes(1), gets(0, 5), makes(0)]
-  timeline = echoing(:updates, :causal, :any_time, events)
+  timeline = after(:updates, :causal, :any_time, events, echoes: true)
   expect timeline.refusal(gets(0, each(2, 7))) == :out_of_order
   expect timeline.refusal(gets(0, 0)) is none
 }
@@ -112,13 +112,14 @@ test "an echo may be repeated after a reply has ended the others" {
 test "only causal order stops an echo once a reply to it has arrived" {
   order = each(Order.all)
   events = [makes(0), gets(1, 0), makes(1), gets(0, 2)]
-  timeline = echoing(each(Payload.all), order, :any_time, events)
+  timeline = after(each(Payload.all), order, :any_time, events, echoes: true)
   expect (timeline.refusal(gets(0, 0)) == :out_of_order) == (order is :causal)
 }
 
 test "an echo comes again only when the conditions allow it" {
   repeats = each(Repeats.all)
-  var timeline = echoing(each(Payload.all), each(Order.all), repeats, [makes(0), gets(0, 0)])
+  var timeline =
+    after(each(Payload.all), each(Order.all), repeats, [makes(0), gets(0, 0)], echoes: true)
   expect (timeline.refusal(gets(0, 0)) == :repeated) == (repeats is :no_repeats)
   timeline.record(makes(0))
   expect (timeline.refusal(gets(0, 0)) == :repeated) == (repeats is not :any_time)

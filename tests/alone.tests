@@ -1,7 +1,8 @@
 // One replica can be wrong with no help from another.
 
 import replicas { Agreement, Delivery, History, Options }
-import ./expecting { at_most, other_than, size, strict, sum }
+import ./expecting { at_most, other_than, sum }
+import ./helpers { size, strict }
 import ./jam
 import ./samples
 import ./tallies

@@ -1,18 +1,14 @@
-import replicas { Delivery, Options, Order, Repeats, Replica }
+import replicas { Delivery, Options, Replica }
 import sim
 import tasks
+import ./helpers { any_delivery, strict }
 import ./lists
 import ./registers
 import ./samples
 import ./sets
 import ./tallies
 
-const strict = Delivery { order: :causal, repeats: :no_repeats }
 const quick = Options { histories: 100, edits: 8 }
-
-fn any_delivery() -> Delivery {
-  Delivery { order: each(Order.all), repeats: each(Repeats.all) }
-}
 
 test "a sound merge agrees under all conditions" {
   agreement = samples.larger_total().check(any_delivery(), quick)

@@ -2,7 +2,8 @@
 
 import replicas { Agreement, Delivery, History, Options, Order, Replica, Step, Subject, Update }
 import ./counts
-import ./expecting { size, strict, sum }
+import ./expecting { sum }
+import ./helpers { loose, size, strict }
 import ./samples
 import ./tallies
 
@@ -134,8 +135,7 @@ test "a merge that adds totals is wrong for its own state" {
 }
 
 test "a sound merge passes with echoes in the loosest conditions" {
-  loose = Delivery { order: :any_order, repeats: :any_time, echoes: true }
-  expect counts.sound().with_expected_view(sum).check(loose) succeeds
+  expect counts.sound().with_expected_view(sum).check(Delivery { ..loose, echoes: true }) succeeds
 }
 
 test "a merge that an empty state clears is wrong for its own first state" {

@@ -2,7 +2,8 @@ import replicas { Agreement, Delivery, History, Replica, Update }
 import sim
 import tasks
 import ./counts
-import ./expecting { any_delivery, at_least, at_most, no_opinion, other_than, size, strict, sum }
+import ./expecting { at_least, at_most, no_opinion, other_than, sum }
+import ./helpers { any_delivery, size, strict }
 import ./samples
 
 const one_edit = History<Int> { replicas: 2, steps: [:makes(0, 1)] }

@@ -1,19 +1,8 @@
-// Expectations for the sample types, and what tests of them share.
+// Expectations for the sample types.
 
 import random
-import replicas { Delivery, History, Order, Repeats, Subject, Update }
+import replicas { Subject, Update }
 import ./samples
-
-pub const strict = Delivery { order: :causal, repeats: :no_repeats }
-
-pub fn any_delivery() -> Delivery {
-  Delivery { order: each(Order.all), repeats: each(Repeats.all) }
-}
-
-// Returns how many edits, replicas and steps a history has.
-pub fn size<Edit>(found: History<Edit>) -> (Int, Int, Int) {
-  (found.steps.count(step => step is :makes(_, _)), found.replicas, found.steps.size)
-}
 
 pub fn sum(updates: [Update<Int>]) -> Int? { updates.sum(update => update.change) }
 pub fn no_opinion(_updates: [Update<Int>]) -> Int? { none }

@@ -1,19 +1,9 @@
 // A replica's first state is a message like any other, for a type that merges.
 
-import replicas { Agreement, Delivery, History, Order, Repeats, Replica }
+import replicas { Agreement, Delivery, History, Replica }
 import ./counts
+import ./helpers { any_delivery, size, strict }
 import ./samples
-
-const strict = Delivery { order: :causal, repeats: :no_repeats }
-
-fn any_delivery() -> Delivery {
-  Delivery { order: each(Order.all), repeats: each(Repeats.all) }
-}
-
-// Returns how many edits, replicas and steps a history has.
-fn size(found: History<Int>) -> (Int, Int, Int) {
-  (found.steps.count(step => step is :makes(_, _)), found.replicas, found.steps.size)
-}
 
 test "a merge that loses everything to a new device is found under all conditions" {
   expect counts.cleared_by_empty().check(any_delivery()) fails :diverged(found)

@@ -2,7 +2,8 @@
 // them.
 
 import replicas { Delivery, History, Step, Subject }
-import ./expecting { at_most, size }
+import ./expecting { at_most }
+import ./helpers { size }
 import ./samples
 
 const unordered = Delivery { order: :any_order, repeats: :no_repeats }

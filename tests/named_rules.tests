@@ -1,6 +1,7 @@
 import replicas { Agreement, Delivery, History, Options, Subject }
 import ./counts
-import ./expecting { any_delivery, at_least, at_most, other_than, size, strict }
+import ./expecting { at_least, at_most, other_than }
+import ./helpers { any_delivery, size, strict }
 import ./samples
 
 const repeating = Delivery { ..strict, repeats: :any_time }

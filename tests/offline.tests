@@ -1,9 +1,8 @@
 // Flaws that only show once devices have been editing offline for a long time.
 
-import replicas { Delivery, Options }
+import replicas { Options }
 import ./counts { are_far_apart }
-
-const strict = Delivery { order: :causal, repeats: :no_repeats }
+import ./helpers { strict }
 
 test "a merge that gives up on two devices that were both long offline is found" {
   (limit, options) = each((8, Options {}), (32, Options { edits: 100 }))

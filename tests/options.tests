@@ -1,11 +1,10 @@
 // What each option does, as a user can see it. A type's functions can't keep a log, so these types
 // give away what the search did by diverging, or by how many comparisons they allow.
 
-import replicas { Agreement, Delivery, Options }
+import replicas { Agreement, Options }
+import ./helpers { strict }
 import ./samples
 import ./tallies { one, own_amount, tally, up_to, wrong_at_total, wrong_on_replica }
-
-const strict = Delivery { order: :causal, repeats: :no_repeats }
 
 test "the longest history has exactly as many edits as the options allow" {
   edits = each(1, 2, 7, 25)

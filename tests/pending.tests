@@ -2,7 +2,8 @@
 
 import replicas { Agreement, Delivery, History, Options, Order, Replica, Step, Subject }
 import ./counts
-import ./expecting { size, sum }
+import ./expecting { sum }
+import ./helpers { size }
 
 data Signed { author: Replica, amount: Int }
 data Client { replica: Replica, total: Int = 0, pending: List<Int> = [], echoes: Int = 0 }

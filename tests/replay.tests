@@ -1,9 +1,7 @@
 import ../replicas { Agreement, Delivery, History }
+import ./helpers { loose, strict }
 import ./playing
 import ./samples
-
-const strict = Delivery { order: :causal, repeats: :no_repeats }
-const loose = Delivery { order: :any_order, repeats: :any_time }
 
 const crossed = History<Int> {
   replicas: 2,
