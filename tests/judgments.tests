@@ -1,16 +1,13 @@
-// Checks replays and reports that have expectations against the plain model of judging.
+// Checks replays that have expectations against the plain model of judging.
 
 import ../expectations { Reason }
-import ../replicas { Agreement, Delivery, History, Mistake, Options, Problem, Subject }
-import ./counts
-import ./expecting { at_least, random_subject, sum }
-import ./jam
+import ../replicas { Agreement, Delivery, History, Mistake, Problem }
+import ./expecting { random_subject }
 import ./judging { Rejected }
-import ./model
 import ./playing
-import ./samples
 
-fn mistake_in<Edit: Copy + Owned, View: Copy + Owned>(
+// Returns the report of a wrong view or a broken rule, and what it says in the model's terms.
+pub fn mistake_in<Edit: Copy + Owned, View: Copy + Owned>(
   problem: Problem<Edit, View>,
 ) -> (Mistake<Edit, View>, Rejected<View>)? {
   (found, reason) = match problem {
@@ -52,44 +49,4 @@ test "a replay stops at the first problem of any replica, or else counts every j
       judgments: if behavior.expectations.rules.is_empty() { opinions } else { steps },
     }
   }
-}
-
-fn expect_a_true_report<State: Copy + Owned, Edit: Copy + Owned + Equal + Shown, Message: Copy + Owned, View: Copy + Owned + Equal + Shown>(
-  subject: Subject<State, Edit, Message, View>,
-  delivery: Delivery,
-  seed: Int,
-) {
-  options = Options { histories: 20, edits: 10, seed }
-  subject.check(delivery, options) catch problem {
-    expect subject.check(delivery, options) fails again and "{again}" == "{problem}"
-    if problem is :diverged(found) {
-      expect judging.first_rejected(subject.behavior, found.history) is none
-      expect subject.replay(delivery, found.history) fails again and "{again}" == "{problem}"
-      return
-    }
-
-    (found, rejected) = mistake_in(problem) else panic("it's neither a mistake nor a disagreement")
-    expect judging.first_rejected(subject.behavior, found.history) == rejected
-    expect subject.replay(delivery, found.history) fails again and "{again}" == "{problem}"
-
-    payload = subject.behavior.payload
-    events = playing.events(found.history.steps)
-    expect every at, event in events { model.allows(payload, delivery, events[..at], event) }
-
-    shown = playing.views(subject.behavior, found.history)
-    expect found.shown == List.filled_by(events.size, at => shown[at + 1][events[at].replica])
-
-    expect found.updates() == model.updates(payload, events, found.replica)
-    expect found.concurrent() == model.concurrent(payload, events, found.replica)
-  }
-}
-
-test "a report on any expectations of a counter is true" (delivery: Delivery, seed: Int) {
-  expect_a_true_report(random_subject(seed), delivery, seed)
-}
-
-test "a report on the sample mistakes is true" (delivery: Delivery, seed: Int) {
-  expect_a_true_report(samples.stock().with_rule("never negative", at_least(_, 0)), delivery, seed)
-  expect_a_true_report(jam.two_phase().with_expected_view(jam.additions_win), delivery, seed)
-  expect_a_true_report(counts.cleared_by_empty().with_expected_view(sum), delivery, seed)
 }
