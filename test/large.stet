@@ -1,35 +1,13 @@
 // Runs the package on histories far larger than the default, as a built program.
 
-import replicas { Delivery, Options, Replica, Subject, Update }
+import replicas { Delivery, Options }
+import ./counters { strict }
 
 const loose = Delivery { order: :any_order, repeats: :any_time }
-const strict = Delivery { order: :causal, repeats: :no_repeats }
-
-fn zero(_replica: Replica) -> Int { 0 }
-fn one(_total: Int) -> List<Int> { [1] }
-fn add(edit total: Int, amount: Int) { total += amount }
-fn keep_larger(edit total: Int, other: Int) { total = max(total, other) }
-fn itself(total: Int) -> Int { total }
-
-fn add_and_send(edit total: Int, amount: Int) -> Int {
-  total += amount
-  amount
-}
-
-fn raise_and_send(edit total: Int, amount: Int) -> Int {
-  total += amount
-  total
-}
-
-fn sum(updates: [Update<Int>]) -> Int? { updates.sum(update => update.change) }
-fn at_most(total: Int, most: Int) -> Bool { total <= most }
-
-// This goes wrong on the 101st update.
-fn add_up_to_100(edit total: Int, amount: Int) { total = min(total + amount, 100) }
 
 // Whether a rule that the 101st edit breaks is reported with one replica making just those edits.
-fn finds_the_101st(subject: Subject<Int, Int, Int, Int>) -> Bool {
-  subject.with_expected_view(sum)
+fn finds_the_101st() -> Bool {
+  counters.applied_with_sum(100)
       .check(strict, Options { histories: 100, edits: 300 }) catch problem {
     if problem is :broken_rule(found, _)
         and found.history.replicas == 1
@@ -46,25 +24,21 @@ fn finds_the_101st(subject: Subject<Int, Int, Int, Int>) -> Bool {
 }
 
 fn main() -> u8 {
-  merged = replicas.merging(zero, one, add, keep_larger, itself)
-  applied = replicas.applying(zero, one, add_and_send, add, itself)
-  judged = applied.with_expected_view(sum).with_rule("at most 500", at_most(_, 500))
-  idempotent = replicas.applying(zero, one, raise_and_send, keep_larger, itself)
   long = Options { histories: 2, replicas: 10, edits: 500 }
   wide = Options { histories: 10, replicas: 100 }
   many = Options { histories: 10_000 }
   for options in [long, wide, many] {
-    merged.check(loose, options)
-    applied.check(strict, options)
-    judged.check(strict, options)
-    merged.check(Delivery { ..loose, echoes: true }, options)
-    idempotent.check(Delivery { ..strict, echoes: true }, options)
+    counters.merging_totals().check(loose, options)
+    counters.sending_amounts().check(strict, options)
+    counters.applied_with_sum(500).check(strict, options)
+    counters.merging_totals().check(Delivery { ..loose, echoes: true }, options)
+    counters.sending_totals().check(Delivery { ..strict, echoes: true }, options)
   }
 
-  if not finds_the_101st(applied.with_rule("at most 100", at_most(_, 100))) { return 1 }
+  if not finds_the_101st() { return 1 }
 
-  capped = replicas.applying(zero, one, add_and_send, add_up_to_100, itself)
-  capped.check(strict, Options { histories: 100, edits: 300 }) catch :diverged(found) {
+  counters.capped(100)
+      .check(strict, Options { histories: 100, edits: 300 }) catch :diverged(found) {
     if found.updates().size == 101 and found.history.replicas == 2 { return 0 }
     Console.print("This isn't the smallest history:\n{found}")
     return 1
