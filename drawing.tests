@@ -314,6 +314,24 @@ test "the other problems say what went wrong" {
     == "Step 0 can't happen: no earlier step sent that message."
 }
 
+test "replicas past Z have two letters, and still only the lanes that they need" {
+  steps: List<Step<Int>> = [:makes(25, 1), :receives(26, 0), :receives(26, 0)]
+  repeating = Delivery { ..strict, repeats: :back_to_back }
+  expect samples.up_and_down().replay(repeating, History { replicas: 28, steps }) fails problem
+    and "{problem}" == """
+      Z and AA have the same updates (Z1), but disagree.
+        Z shows 1
+        AA shows 2
+
+      step  Z   AA                        then shows
+         0  *   |   Z makes Z1: 1         1
+         1  +-->o   AA receives Z1        1
+         2  +-->o   AA receives Z1 again  2
+
+      No concurrent updates are involved.
+      """
+}
+
 test replica_name {
   0   => "A"
   25  => "Z"

@@ -1,7 +1,7 @@
-import replicas { Delivery, Options, Replica }
+import replicas { Delivery, History, Options, Replica, Update }
 import sim
 import tasks
-import ./helpers { any_delivery, strict }
+import ./helpers { any_delivery, size, strict }
 import ./lists
 import ./registers
 import ./samples
@@ -138,4 +138,45 @@ test "an edit that holds a NaN is a panic, and isn't passed over" {
   subject = replicas.merging(zero, offer(_, 0.0 / 0.0), keep, keep, same)
   sim.allow_panics(1)
   expect tasks.isolated(() => subject.check(strict, quick)) fails tasks.StopReport { .. }
+}
+
+test "an edit that holds a NaN isn't on offer in a replay" {
+  nan = 0.0 / 0.0
+  subject = replicas.merging(zero, offer(_, nan), keep, keep, same)
+  expect subject.replay(strict, History<F64> {
+    replicas: 1,
+    steps: [:makes(0, nan)],
+  }) fails :impossible_step(0, :not_offered)
+}
+
+fn expect_nan(_updates: [Update<F64>]) -> F64? { 0.0 / 0.0 }
+
+test "a view that holds a NaN is never the expected view" {
+  subject =
+    replicas.merging(zero, offer(_, 1.0), keep, keep, over_itself).with_expected_view(expect_nan)
+  expect subject.replay(strict, History { replicas: 1, steps: [] }) fails :wrong_view(found, _)
+    and "{found}".lines()[1..] == ["  A shows NaN", "  A should show NaN"]
+}
+
+data Page { title: Text? = none }
+
+fn untitled(_replica: Replica) -> Page { Page {} }
+fn titles(_page: Page) -> List<Text> { ["tea", ""] }
+fn whole_page(page: Page) -> Page { page }
+
+fn retitle(edit page: Page, title: Text) {
+  page.title = if title.is_empty() { none } else { title }
+}
+
+fn retitle_and_send(edit page: Page, title: Text) -> Text {
+  retitle(edit page, title)
+  title
+}
+
+test "a record that holds an optional can be a view" {
+  subject = replicas.applying(untitled, titles, retitle_and_send, retitle, whole_page)
+  expect subject.check(strict) fails :diverged(found)
+    and size(found.history) == (2, 2, 4)
+    and ["{found.left_view}", "{found.right_view}"].sorted()
+      == [`Page { title: none }`, `Page { title: some("tea") }`]
 }

@@ -53,3 +53,24 @@ test "an update that led to another through a third isn't concurrent with it" {
     and (found.left_view, found.right_view) == (2, 1)
     and found.concurrent().is_empty()
 }
+
+test "a disagreement names a pair that only led to its one update" {
+  steps: List<Step<Int>> = [
+    :makes(0, 1),
+    :makes(1, 1),
+    :receives(0, 1),
+    :makes(0, 1),
+    :receives(2, 3),
+    :receives(3, 3),
+    :receives(3, 3),
+  ]
+
+  repeating = Delivery { ..unordered, repeats: :back_to_back }
+  expect samples.up_and_down().replay(repeating, History { replicas: 4, steps }) fails :diverged(
+    found
+  )
+    and (found.left, found.left_view, found.right, found.right_view) == (2, 1, 3, 2)
+    and found.updates() == [3]
+    and found.concurrent() == [(0, 1)]
+    and "{found}".ends_with("\n\nA1 (1) is concurrent with B1 (1).")
+}

@@ -112,3 +112,31 @@ test "a rule's name can't break a line, or hide a character" {
     and given == name
     and "{found}" == "A has no updates yet, and breaks the rule {drawn}.\n  A shows 10"
 }
+
+test "two rules may share a name, and each is applied" {
+  subject =
+    samples.up_and_down().with_rule("in range", at_least(_, 0)).with_rule("in range", at_most(_, 1))
+  below = History<Int> { replicas: 1, steps: [:makes(0, -1)] }
+  above = History<Int> { replicas: 1, steps: [:makes(0, 1), :makes(0, 1)] }
+  expect subject.replay(strict, below) fails :broken_rule(found, "in range") and found.view == -1
+  expect subject.replay(strict, above) fails :broken_rule(found, "in range") and found.view == 2
+}
+
+test "an echo that both breaks a rule and disagrees is reported as the broken rule, in one lane" {
+  subject = samples.wallet().with_rule("at most 10", at_most(_, 10))
+  echoing = Delivery { ..strict, echoes: true }
+  drawn = """
+    A has no updates yet, and breaks the rule "at most 10".
+      A shows 20
+
+    step  A                                then shows
+       0  o  A merges its own first state  20
+
+    No concurrent updates are involved.
+    """
+
+  echoed = History<Int> { replicas: 2, steps: [:receives_first_state(0, 0)] }
+  expect subject.replay(echoing, echoed) fails :broken_rule(found, _) and "{found}" == drawn
+  expect subject.check(echoing, Options { seed: each(0..5) }) fails :broken_rule(found, _)
+    and "{found}" == drawn
+}

@@ -1,4 +1,4 @@
-import ../replicas { Agreement, Delivery, History }
+import ../replicas { Agreement, Delivery, History, Replica, Step }
 import ./helpers { loose, strict }
 import ./playing
 import ./samples
@@ -50,7 +50,39 @@ test "a repeat is refused, or else played, as the conditions say" {
   expect samples.counter().replay(loose, twice) fails :diverged(_)
 }
 
-fn only(step: replicas.Step<Int>) -> History<Int> { History { replicas: 2, steps: [step] } }
+fn repeated_after_an_edit_by(replica: Replica) -> History<Int> {
+  History {
+    replicas: 2,
+    steps: [:makes(0, 1), :receives(1, 0), :makes(replica, 1), :receives(1, 0), :receives(1, 2)],
+  }
+}
+
+test "only its receiver's own step stops a back-to-back repeat" {
+  counter = samples.up_and_down()
+  repeating = Delivery { ..strict, repeats: :back_to_back }
+  expect counter.replay(repeating, repeated_after_an_edit_by(0)) fails :diverged(found)
+    and (found.left, found.left_view, found.right, found.right_view) == (0, 2, 1, 3)
+  expect counter.replay(repeating, repeated_after_an_edit_by(1)) fails problem
+    and "{problem}"
+      == "Step 3 can't happen: the conditions don't allow that message to arrive again."
+}
+
+fn refusal_of(steps: [Step<Int>]) -> Text {
+  samples.up_and_down().replay(strict, History { replicas: 2, steps }) catch problem {
+    return "{problem}"
+  }
+
+  "agreed"
+}
+
+test "a refusal says why, and a missing replica comes before its edit" {
+  expect refusal_of([:makes(0, 1), :makes(0, 1), :receives(1, 1)])
+    == "Step 2 can't happen: the conditions don't allow that message to arrive in this order."
+  expect refusal_of([:makes(0, 3)]) == "Step 0 can't happen: the replica doesn't offer that edit."
+  expect refusal_of([:makes(2, 3)]) == "Step 0 can't happen: the history has no such replica."
+}
+
+fn only(step: Step<Int>) -> History<Int> { History { replicas: 2, steps: [step] } }
 
 test "an edit that isn't on offer, or a replica that doesn't exist, is refused" {
   counter = samples.counter()

@@ -35,6 +35,11 @@ pub fn ones() -> Subject<Int, Int, Int, Int> {
   replicas.applying(zero, one, add_and_send, add, itself)
 }
 
+// A counter that sends amounts, and adds 1 or -1.
+pub fn up_and_down() -> Subject<Int, Int, Int, Int> {
+  replicas.applying(zero, one_either_way, add_and_send, add, itself)
+}
+
 // A stock count. A replica only sells what it has, but two may sell the same thing.
 pub fn stock() -> Subject<Int, Int, Int, Int> {
   replicas.applying(zero, buy_or_sell, add_and_send, add, itself)
@@ -61,6 +66,7 @@ fn ten(_replica: Replica) -> Int { 10 }
 fn own_number(replica: Replica) -> Int { replica }
 fn one(_value: Int) -> List<Int> { [1] }
 fn one_or_two(_value: Int) -> List<Int> { [1, 2] }
+fn one_either_way(_value: Int) -> List<Int> { [1, -1] }
 fn itself(value: Int) -> Int { value }
 fn add(edit total: Int, amount: Int) { total += amount }
 fn set(edit value: Int, written: Int) { value = written }
