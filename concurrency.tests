@@ -1,5 +1,6 @@
 import random
 import ./growth { Growth }
+import ./problem
 import ./run { Run }
 import ./tests/expecting
 import ./tests/model
@@ -40,12 +41,13 @@ test "a report of any kind has exactly the model's pairs" {
     behavior = expecting.random_subject(seed).behavior
     var growth = Growth.new(Run.new(behavior, delivery, 6), random.new(seed))
     growth.explore(12, 1) catch found {
-      (replica, named) = match found {
+      (replica, named) = match problem.of(found) {
         :diverged(report) => (report.right, report.concurrent())
-        :mistaken(report) => (report.replica, report.concurrent())
+        :wrong_view(report, _) | :broken_rule(report, _) => (report.replica, report.concurrent())
+        else => panic("a finding has a report")
       }
 
-      expect named == model.concurrent(behavior.payload, found.timeline().events, replica)
+      expect named == model.concurrent(behavior.payload, found.timeline.events, replica)
     }
   }
 }

@@ -2,67 +2,53 @@
 
 import json
 import unicode
-import ./divergence { Divergence }
+import ./finding { Finding }
 import ./history { Step }
-import ./mistake { Mistake }
 import ./timeline { Replica, Source, Timeline }
 
-internal fn draw_divergence<Edit: Shown, View: Shown>(found: Divergence<Edit, View>) -> Text {
-  left = replica_name(found.left)
-  right = replica_name(found.right)
-  updates = found.updates()
-  held = if updates.is_empty() {
-    "no updates yet"
-  } else {
-    "the same updates ({update_names(found.timeline, updates)})"
-  }
-
-  heading = [
-    "{left} and {right} have {held}, but disagree.",
-    "  {left} shows {one_line("{found.left_view}")}",
-    "  {right} shows {one_line("{found.right_view}")}",
-  ]
-
-  draw(heading, found.timeline, found.history.steps, found.shown, found.lanes(), found.concurrent())
-}
-
-internal fn draw_mistake<Edit: Shown, View: Shown>(found: Mistake<Edit, View>) -> Text {
-  replica = replica_name(found.replica)
-  updates = found.updates()
-  held = if updates.is_empty() {
-    "no updates yet"
-  } else {
-    "these updates ({update_names(found.timeline, updates)})"
-  }
-
-  shows = "  {replica} shows {one_line("{found.view}")}"
-  heading: List<Text> = match found.reason {
-    :should_show(expected) => [
-      "{replica} has {held}, and shows the wrong thing.",
-      shows,
-      "  {replica} should show {one_line("{expected}")}",
-    ]
-    :breaks(name) => ["{replica} has {held}, and breaks the rule {quote(name)}.", shows]
-  }
-
-  draw(heading, found.timeline, found.history.steps, found.shown, found.lanes(), found.concurrent())
-}
-
-fn draw<Edit: Shown, View: Shown>(
-  heading: [Text],
-  timeline: Timeline,
-  steps: [Step<Edit>],
-  shown: [View],
-  lanes: [Replica],
-  pairs: [(Size, Size)],
-) -> Text {
-  var parts: List<Text> = [heading.join("\n")]
+internal fn draw<Edit: Shown, View: Shown>(finding: Finding<Edit, View>) -> Text {
+  steps = finding.history.steps
+  var parts: List<Text> = [heading(finding).join("\n")]
   if not steps.is_empty() {
-    parts.push(step_table(timeline, steps, shown, lanes.sorted()))
-    parts.push(concurrent_updates(timeline, steps, pairs))
+    parts.push(step_table(finding.timeline, steps, finding.shown, finding.lanes().sorted()))
+    parts.push(concurrent_updates(finding.timeline, steps, finding.concurrent()))
   }
 
   parts.join("\n\n")
+}
+
+// Returns the lines that say who is wrong, and how.
+fn heading<Edit, View: Shown>(finding: Finding<Edit, View>) -> List<Text> {
+  match finding.flaw {
+    :disagreement(found) => {
+      left = replica_name(found.left)
+      right = replica_name(found.right)
+      [
+        "{left} and {right} have {held(finding, "the same")}, but disagree.",
+        "  {left} shows {one_line("{found.left_view}")}",
+        "  {right} shows {one_line("{found.right_view}")}",
+      ]
+    }
+    :rejection(found) => {
+      replica = replica_name(found.replica)
+      has = "{replica} has {held(finding, "these")}"
+      shows = "  {replica} shows {one_line("{found.view}")}"
+      match found.reason {
+        :should_show(expected) => [
+          "{has}, and shows the wrong thing.",
+          shows,
+          "  {replica} should show {one_line("{expected}")}",
+        ]
+        :breaks(name) => ["{has}, and breaks the rule {quote(name)}.", shows]
+      }
+    }
+  }
+}
+
+// Names the reported updates, as in "these updates (A1, B1)".
+fn held<Edit, View>(finding: Finding<Edit, View>, which: Str) -> Text {
+  names = finding.updates().map(update => update_name(finding.timeline, update))
+  if names.is_empty() { "no updates yet" } else { "{which} updates ({names.join(", ")})" }
 }
 
 fn step_table<Edit: Shown, View: Shown>(
@@ -71,8 +57,8 @@ fn step_table<Edit: Shown, View: Shown>(
   shown: [View],
   lanes: [Replica],
 ) -> Text {
-  heading = lanes.map(replica => replica_name(replica).pad_end(lane_width - 1)).join(" ")
-  var rows: List<List<Text>> = [["step", heading.trim_end(), "", "then shows"]]
+  names = lanes.map(replica => replica_name(replica).pad_end(lane_width - 1)).join(" ")
+  var rows: List<List<Text>> = [["step", names.trim_end(), "", "then shows"]]
   for at, step in steps {
     action = match step {
       :makes(_, change) => "makes {update_name(timeline, at)}: {one_line("{change}")}"
@@ -174,10 +160,6 @@ fn replica_name(replica: Replica) -> Text {
 fn update_name(timeline: Timeline, update: Size) -> Text {
   event = timeline.events[update]
   "{replica_name(event.replica)}{timeline.events[..=update].count(other => other == event)}"
-}
-
-fn update_names(timeline: Timeline, updates: [Size]) -> Text {
-  updates.map(update => update_name(timeline, update)).join(", ")
 }
 
 // Quotes text that would otherwise break a row, or differ from another view invisibly.

@@ -1,3 +1,4 @@
+import ./problem
 import ./replicas { Delivery, History, Step, Subject, Update }
 import ./tests/helpers { loose, strict }
 import ./tests/histories
@@ -109,12 +110,12 @@ test "the text names exactly the pairs that the model finds concurrent" (
   delivery: Delivery,
   seed: Int,
 ) {
-  if histories.diverging(samples.last_to_arrive().behavior, delivery, seed) is some(found) {
-    events = playing.events(found.history.steps)
-    named = operations(found.history.steps)
-    expect pairs_in("{found}")
-      == model.concurrent(:updates, events, found.left).map(((a, b)) => (named[a], named[b]))
-  }
+  grown = histories.grown(samples.last_to_arrive().behavior, delivery, seed) else return
+  :diverged(found) = problem.of(grown) else panic("a type with no expectations can only diverge")
+  events = playing.events(found.history.steps)
+  named = operations(found.history.steps)
+  expect pairs_in("{found}")
+    == model.concurrent(:updates, events, found.left).map(((a, b)) => (named[a], named[b]))
 }
 
 test "a message arrives again only if the same replica has had it, however long ago" {

@@ -1,51 +1,71 @@
-// A problem of any kind that a history shows, as the search and the reduction see it.
+// A history that ends in a flaw of either kind. It's what the search finds, the reduction makes
+// smaller, and a report draws.
 
-import ./divergence { Divergence }
+import ./concurrency
+import ./flaw { Flaw }
 import ./history { History }
-import ./mistake { Mistake }
+import ./rules
 import ./run { Run }
 import ./timeline { Replica, Timeline }
 
-internal type Finding<Edit, View> = diverged(Divergence<Edit, View>) | mistaken(Mistake<Edit, View>)
+internal type Finding<Edit, View> {
+  pub readonly history: History<Edit>,
+  // For each step, what its replica showed just after it.
+  pub readonly shown: List<View>,
+  pub readonly timeline: Timeline,
+  pub readonly flaw: Flaw<View>,
+}
+  // The history is the timeline's, so its conditions allow it.
+  claim @history.steps.size == @timeline.events.size
+  claim every at, step in @history.steps { step.event() == @timeline.events[at] }
 
-// Returns the problem that a run's start or latest step brought, if any. A view that's rejected
-// comes before a disagreement.
+  claim if @flaw is :rejection(found) and found.reason is :should_show(expected) {
+    found.view != expected
+  }
+  claim if @flaw is :disagreement(found) {
+    found.left != found.right
+      and found.left_view != found.right_view
+      and rules.have_same_updates(@timeline.payload, @timeline.events, found.left, found.right)
+  }
+
+// Returns the finding for a run whose start or latest step brought a flaw, and otherwise none.
 internal fn of<State: Copy + Owned, Edit: Copy + Owned + Equal, Message: Copy + Owned, View: Copy + Owned + Equal>(
   run: Run<State, Edit, Message, View>,
 ) -> Finding<Edit, View>? {
   claim if run.others_agree() { (result is none) == run.is_sound() }
-  claim if result is some(found) { found.timeline().delivery == run.timeline.delivery }
+  claim if result is some(found) { found.timeline.delivery == run.timeline.delivery }
+  claim if result is some(found) {
+    identical(found.history.steps, run.steps)
+      and identical(found.shown, run.shown)
+      and identical(flaw.of(run), some(found.flaw))
+  }
 
-  if mistake.of(run) is some(found) { return :mistaken(found) }
-  :diverged(try divergence.of(run))
-}
-
-internal fn Finding.history(self) -> read History<Edit> {
-  match self {
-    :diverged(found) => found.history
-    :mistaken(found) => found.history
+  Finding {
+    flaw: try flaw.of(run),
+    history: History { replicas: run.timeline.replicas(), steps: run.steps },
+    shown: run.shown,
+    timeline: run.timeline,
   }
 }
 
-internal fn Finding.timeline(self) -> read Timeline {
-  match self {
-    :diverged(found) => found.timeline
-    :mistaken(found) => found.timeline
-  }
+internal fn Finding.lanes(self) -> List<Replica> { @flaw.lanes(@timeline) }
+internal fn Finding.updates(self) -> List<Size> { @timeline.updates(@flaw.replica()) }
+
+internal fn Finding.concurrent(self) -> List<(Size, Size)> {
+  claim @are_concurrent(result)
+
+  concurrency.pairs(@timeline.events, concurrency.involved(@timeline.events, @updates()))
 }
 
-// Returns the highest replica that it's about.
-internal fn Finding.replica(self) -> Replica {
-  match self {
-    :diverged(found) => found.right
-    :mistaken(found) => found.replica
-  }
-}
-
-internal fn Finding.lanes(self) -> List<Replica> {
-  match self {
-    :diverged(found) => found.lanes()
-    :mistaken(found) => found.lanes()
+// Whether these are exactly the concurrent pairs among the reported replica's updates, and all that
+// led to them.
+internal spec fn Finding.are_concurrent(self, pairs: [(Size, Size)]) -> Bool {
+  every a: Size, b: Size {
+    pairs.has((a, b))
+      == (a < b
+        and rules.is_involved(@timeline.payload, @timeline.events, @flaw.replica(), a)
+        and rules.is_involved(@timeline.payload, @timeline.events, @flaw.replica(), b)
+        and not rules.leads_to(@timeline.events, a, b))
   }
 }
 
@@ -60,22 +80,11 @@ internal data Bulk {
 
 Bulk is Ordered
 
-internal fn Finding.bulk(self) -> Bulk { measure(@timeline(), @lanes()) }
+internal fn Finding.bulk(self) -> Bulk { measure(@timeline, @flaw) }
 
-// Returns the bulk of the problem that `of` would return, without making its report.
-internal fn bulk_in<State: Copy + Owned, Edit: Copy + Owned + Equal, Message: Copy + Owned, View: Copy + Owned + Equal>(
-  run: Run<State, Edit, Message, View>,
-) -> Bulk? {
-  timeline = run.timeline
-  if run.rejection is some(found) {
-    return measure(timeline, timeline.taking_part([found.replica]))
-  }
-
-  (left, right) = try run.disagreement()
-  measure(timeline, timeline.taking_part([left, right]))
-}
-
-fn measure(timeline: Timeline, take lanes: List<Replica>) -> Bulk {
+// Returns the bulk of a history that has this timeline, and ends in this flaw.
+internal fn measure<View>(timeline: Timeline, flaw: Flaw<View>) -> Bulk {
+  lanes = flaw.lanes(timeline)
   Bulk {
     edits: timeline.events.count(event => event.source is none),
     replicas: lanes.size,

@@ -1,14 +1,11 @@
 import ./history { Step }
 import ./replicas { Subject }
 import ./tests/helpers { loose }
+import ./tests/histories
 import ./tests/samples
 
 fn bulk_of(subject: Subject<Int, Int, Int, Int>, steps: [Step<Int>]) -> Bulk {
-  subject.replay(loose, History { replicas: 3, steps }) catch :diverged(found) {
-    return Finding.diverged(found).bulk()
-  }
-
-  panic("the history has to diverge")
+  histories.played(subject.behavior, loose, History { replicas: 3, steps }).bulk()
 }
 
 test "smaller means fewer edits, then fewer replicas, and then fewer steps" {

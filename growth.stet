@@ -52,7 +52,7 @@ internal fn Growth.explore(edit self, edits: Size, orders: Size) fails Finding<E
   claim if succeeds and (old @run).others_agree() { (old @run).is_sound() }
   claim if succeeds and (old @run).others_agree() { always_sound() }
   claim if succeeds { Growth.deliver_everything.calls.size == orders }
-  claim if fails found { found.timeline().delivery == @run.timeline.delivery }
+  claim if fails found { found.timeline.delivery == @run.timeline.delivery }
 
   if finding.of(@run) is some(found) { fail found }
   outage_length = @none_some_or_all(edits)
@@ -101,7 +101,7 @@ fn Growth.pick_message(edit self, replica: Replica, sources: [Source]) -> Source
 // Makes an edit, unless no replica has one to offer.
 fn Growth.make_edit(edit self) fails Finding<Edit, View> {
   claim if succeeds and (old @run).is_sound() { @run.is_sound() and always_sound() }
-  claim if fails found { found.timeline().delivery == @run.timeline.delivery }
+  claim if fails found { found.timeline.delivery == @run.timeline.delivery }
 
   first = @next_replica()
   replicas = @run.timeline.replicas()
@@ -117,7 +117,7 @@ fn Growth.make_edit(edit self) fails Finding<Edit, View> {
 // Returns false if no news can reach the replica. Outside an outage, it then has every update.
 fn Growth.deliver_news(edit self, replica: Replica) -> Bool fails Finding<Edit, View> {
   claim if succeeds and (old @run).is_sound() { @run.is_sound() and always_sound() }
-  claim if fails found { found.timeline().delivery == @run.timeline.delivery }
+  claim if fails found { found.timeline.delivery == @run.timeline.delivery }
 
   source = @pick_message(replica, @run.timeline.news(replica)) else return false
   @play(history.receiving(replica, source))
@@ -127,7 +127,7 @@ fn Growth.deliver_news(edit self, replica: Replica) -> Bool fails Finding<Edit, 
 
 fn Growth.deliver_old_news(edit self) fails Finding<Edit, View> {
   claim if succeeds and (old @run).is_sound() { @run.is_sound() and always_sound() }
-  claim if fails found { found.timeline().delivery == @run.timeline.delivery }
+  claim if fails found { found.timeline.delivery == @run.timeline.delivery }
 
   for _ in 0..@rng.between(0, @habits.old_news) {
     replica = @next_replica()
@@ -139,7 +139,7 @@ fn Growth.deliver_old_news(edit self) fails Finding<Edit, View> {
 
 fn Growth.deliver_everything(edit self) fails Finding<Edit, View> {
   claim if succeeds and (old @run).is_sound() { @run.is_sound() and always_sound() }
-  claim if fails found { found.timeline().delivery == @run.timeline.delivery }
+  claim if fails found { found.timeline.delivery == @run.timeline.delivery }
 
   var behind = List.filled_by(@run.timeline.replicas(), replica => Replica(replica))
   while not behind.is_empty() {
@@ -150,7 +150,7 @@ fn Growth.deliver_everything(edit self) fails Finding<Edit, View> {
 
 fn Growth.play(edit self, step: Step<Edit>) fails Finding<Edit, View> {
   claim if succeeds and (old @run).is_sound() { @run.is_sound() and always_sound() }
-  claim if fails found { found.timeline().delivery == @run.timeline.delivery }
+  claim if fails found { found.timeline.delivery == @run.timeline.delivery }
 
   @run.play(step) catch refusal {
     if refusal is :not_offered { panic("an edit has to equal itself, so it can't hold a NaN") }

@@ -264,7 +264,7 @@ test "growth stops at the first disagreement of any pair, in whichever order tha
     blind.explore(3, orders)
     whole = History { replicas: 4, steps: blind.run.steps }
     if playing.steps_to_disagree(subject.behavior, whole) is some(count) {
-      expect growth.explore(3, 2) fails found and found.history().steps == whole.steps[..count]
+      expect growth.explore(3, 2) fails found and found.history.steps == whole.steps[..count]
       return
     }
   }
@@ -295,8 +295,8 @@ test "growth stops at the first view that's rejected, unless a disagreement come
     if [rejected, playing.steps_to_disagree(behavior, whole)].filter_map(count => count).min()
         is some(count) {
       expect growth.explore(3, 2) fails found
-        and found.history().steps == whole.steps[..count]
-        and (found is :mistaken(_)) == (rejected == count)
+        and found.history.steps == whole.steps[..count]
+        and (found.flaw is :rejection(_)) == (rejected == count)
       return
     }
   }

@@ -3,7 +3,8 @@
 // A smaller history is never cut out of the larger one's results. It's played from the start, so
 // its updates are made afresh, and a step that has lost what it depends on is left out.
 
-import ./finding { Bulk, Finding }
+import ./finding { Finding }
+import ./flaw { Flaw }
 import ./history { Step }
 import ./run { Behavior, Run }
 import ./timeline { Replica, Source }
@@ -20,8 +21,8 @@ internal type Reduction<State: Copy + Owned, Edit: Copy + Owned + Equal, Message
   opening: Run<State, Edit, Message, View>? = none,
 }
   // A smaller history is never found by loosening the conditions.
-  claim every method { @best.timeline().delivery == old @best.timeline().delivery }
-  claim if @opening is some(run) { run.timeline.delivery == @best.timeline().delivery }
+  claim every method { @best.timeline.delivery == old @best.timeline.delivery }
+  claim if @opening is some(run) { run.timeline.delivery == @best.timeline.delivery }
 
 // A way in which a history might be made smaller.
 type Cut =
@@ -102,7 +103,7 @@ fn Reduction.round(edit self, is_quick: Bool) -> Bool {
 // Whether so many attempts would take long enough to put them off for a full round. That isn't done
 // lightly, since edits matter most, and one can get harder to remove once a replica has gone.
 fn Reduction.would_be_slow(self, attempts: Int) -> Bool {
-  whole = @best.history()
+  whole = @best.history
   attempts > 32 and attempts * whole.steps.size * whole.replicas > 400_000
 }
 
@@ -130,7 +131,7 @@ fn Reduction.remove_steps(edit self, is_quick: Bool, edits: Bool) {
 
 fn Reduction.positions(self, edits: Bool) -> List<Size> {
   var found = List<Size>()
-  for at, step in @best.history().steps {
+  for at, step in @best.history.steps {
     if (step is :makes(_, _)) == edits { found.push(at) }
   }
 
@@ -173,9 +174,9 @@ fn Reduction.attempt(edit self, cut: Cut) -> Bool {
 // Plays the steps that are kept, as far as they're still possible, until they show a problem.
 // Returns it if it's smaller than the best.
 fn Reduction.play(edit self, cut: Cut, fallback: Fallback) -> Finding<Edit, View>? {
-  claim if result is some(found) { found.timeline().delivery == @best.timeline().delivery }
+  claim if result is some(found) { found.timeline.delivery == @best.timeline.delivery }
 
-  steps = @best.history().steps.map(step => match step {
+  steps = @best.history.steps.map(step => match step {
     :makes(replica, change) => Step<Edit>.makes(cut.rename(replica), change)
     :receives(replica, source) => Step<Edit>.receives(cut.rename(replica), source)
     :receives_first_state(replica, sender) =>
@@ -196,11 +197,12 @@ fn Reduction.play(edit self, cut: Cut, fallback: Fallback) -> Finding<Edit, View
 
   // With no steps, all that's left to find is a problem at the start. With echoes, a replica can
   // come to disagree with one that takes no part, so a disagreement keeps a second one.
-  fewest = if @best.timeline().delivery.echoes and @best is :diverged(_) { 2 } else { 1 }
-  replicas = max(fewest, 1 + (lanes.max() else @best.replica()))
+  fewest = if @best.timeline.delivery.echoes and @best.flaw is :disagreement(_) { 2 } else { 1 }
+
+  replicas = max(fewest, 1 + (lanes.max() else @best.flaw.replica()))
   unchanged = if cut is :edits(first, _) | :deliveries(first, _) { first } else { 0 }
   var run = @played_up_to(unchanged, replicas)
-  if finding.bulk_in(run) is some(bulk) { return @if_smaller(run, bulk) }
+  if flaw.of(run) is some(found) { return @if_smaller(run, found) }
 
   // For each of the old steps, the message that takes the place of its own, if any.
   var stand_ins = List<Source?>()
@@ -218,7 +220,7 @@ fn Reduction.play(edit self, cut: Cut, fallback: Fallback) -> Finding<Edit, View
 
     is_played = not cut.removes(at, step) and play_if_possible(edit run, step, stand_ins)
     if is_played {
-      if finding.bulk_in(run) is some(bulk) { return @if_smaller(run, bulk) }
+      if flaw.of(run) is some(found) { return @if_smaller(run, found) }
       latest[replica] = :step(run.steps.size - 1)
     }
 
@@ -231,7 +233,7 @@ fn Reduction.play(edit self, cut: Cut, fallback: Fallback) -> Finding<Edit, View
     for at in 0..run.steps.size {
       if not run.timeline.is_news(replica, at) { continue }
       run.play(:receives(replica, at)) catch _ { panic("the oldest news is allowed to arrive") }
-      if finding.bulk_in(run) is some(bulk) { return @if_smaller(run, bulk) }
+      if flaw.of(run) is some(found) { return @if_smaller(run, found) }
     }
   }
 
@@ -244,14 +246,14 @@ fn Reduction.played_up_to(
   count: Size,
   replicas: Size,
 ) -> Run<State, Edit, Message, View> {
-  claim result.timeline.delivery == @best.timeline().delivery
+  claim result.timeline.delivery == @best.timeline.delivery
 
   var run = match @opening.take() {
     some(kept) if kept.timeline.replicas() == replicas and kept.steps.size <= count => kept
-    else => Run.new(@behavior, @best.timeline().delivery, replicas)
+    else => Run.new(@behavior, @best.timeline.delivery, replicas)
   }
 
-  for step in @best.history().steps[run.steps.size..count] {
+  for step in @best.history.steps[run.steps.size..count] {
     run.play(step) catch _ { panic("the best history is allowed") }
   }
 
@@ -259,13 +261,13 @@ fn Reduction.played_up_to(
   run
 }
 
-// A report copies its whole run, and most attempts are no smaller, so they're measured first.
+// A finding copies its whole run, and most attempts are no smaller, so they're measured first.
 fn Reduction.if_smaller(
   self,
   run: Run<State, Edit, Message, View>,
-  bulk: Bulk,
+  found: Flaw<View>,
 ) -> Finding<Edit, View>? {
-  if bulk < @best.bulk() { finding.of(run) } else { none }
+  if finding.measure(run.timeline, found) < @best.bulk() { finding.of(run) } else { none }
 }
 
 fn play_if_possible<State: Copy + Owned, Edit: Copy + Owned + Equal, Message: Copy + Owned, View: Copy + Owned + Equal>(

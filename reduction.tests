@@ -1,5 +1,3 @@
-import random
-import ./growth { Growth }
 import ./history { History }
 import ./replicas { Subject }
 import ./tests/counts { Counts }
@@ -18,13 +16,10 @@ fn reduced<State: Copy + Owned, Edit: Copy + Owned + Equal + Shown, Message: Cop
   delivery: Delivery,
   large: History<Edit>,
 ) -> History<Edit> {
-  subject.replay(delivery, large) catch :diverged(found) {
-    var reduction = Reduction.new(subject.behavior, :diverged(found))
-    reduction.run()
-    return reduction.best.history()
-  }
-
-  panic("the history has to diverge")
+  var reduction =
+    Reduction.new(subject.behavior, histories.played(subject.behavior, delivery, large))
+  reduction.run()
+  reduction.best.history
 }
 
 test "unrelated edits and replicas go, and the rest are renamed" {
@@ -244,7 +239,7 @@ fn expect_a_full_reduction<State: Copy + Owned, Edit: Copy + Owned + Equal + Sho
   delivery: Delivery,
   seed: Int,
 ) {
-  large = (histories.diverging(subject.behavior, delivery, seed) else return).history
+  large = (histories.grown(subject.behavior, delivery, seed) else return).history
   small = reduced(subject, delivery, large)
   expect reduced(subject, delivery, small) == small
   for cut in 0..small.steps.size {
@@ -289,15 +284,11 @@ test "a long history loses a single needless edit, wherever that is" {
   steps.insert(each(1, 350, 699), :makes(0, 0))
   subject =
     counts.cleared_by_empty_with_idle_edit().with_rule("below 700", expecting.at_most(_, 699))
-  subject.replay(strict, History { replicas: 1, steps }) catch :broken_rule(found, _) {
-    var reduction = Reduction.new(subject.behavior, :mistaken(found))
-    expect reduction.would_be_slow(steps.size)
-    reduction.run()
-    expect reduction.best.history().steps == List.filled(700, Step<Int>.makes(0, 1))
-    return
-  }
-
-  panic("the history has to break the rule")
+  found = histories.played(subject.behavior, strict, History { replicas: 1, steps })
+  var reduction = Reduction.new(subject.behavior, found)
+  expect reduction.would_be_slow(steps.size)
+  reduction.run()
+  expect reduction.best.history.steps == List.filled(700, Step<Int>.makes(0, 1))
 }
 
 test "no further removal keeps a problem of any kind in a reduced history" (
@@ -305,17 +296,15 @@ test "no further removal keeps a problem of any kind in a reduced history" (
   seed: Int,
 ) {
   subject = expecting.random_subject(seed)
-  var growth = Growth.new(Run.new(subject.behavior, delivery, 4), random.new(seed))
-  growth.explore(8, 2) catch found {
-    var reduction = Reduction.new(subject.behavior, found)
-    reduction.run()
-    expect reduction.best.bulk() <= found.bulk()
+  found = histories.grown(subject.behavior, delivery, seed) else return
+  var reduction = Reduction.new(subject.behavior, found)
+  reduction.run()
+  expect reduction.best.bulk() <= found.bulk()
 
-    small = reduction.best.history()
-    for cut in 0..small.steps.size {
-      subject.replay(delivery, without(small, cut)) catch problem {
-        expect problem is :nothing_judged | :impossible_step(_, _)
-      }
+  small = reduction.best.history
+  for cut in 0..small.steps.size {
+    subject.replay(delivery, without(small, cut)) catch problem {
+      expect problem is :nothing_judged | :impossible_step(_, _)
     }
   }
 }

@@ -2,12 +2,11 @@
 
 pub module
 
-import ./divergence
 import ./expectations { Rule }
-import ./finding { Finding }
+import ./finding
 import ./growth { Growth }
 import ./history
-import ./mistake
+import ./problem
 import ./run { Behavior, Coverage, Run }
 import ./search { Search }
 import ./timeline
@@ -24,8 +23,9 @@ pub type Step<Edit> = history.Step<Edit>
 pub type History<Edit> = history.History<Edit>
 pub type Update<Edit> = expectations.Update<Edit>
 pub type UpdateId = expectations.UpdateId
-pub type Divergence<Edit, View> = divergence.Divergence<Edit, View>
-pub type Mistake<Edit, View> = mistake.Mistake<Edit, View>
+pub type Problem<Edit, View> = problem.Problem<Edit, View>
+pub type Divergence<Edit, View> = problem.Divergence<Edit, View>
+pub type Mistake<Edit, View> = problem.Mistake<Edit, View>
 
 // A data type to be tested. Make one with `merging` or `applying`.
 pub type Subject<State: Copy + Owned, Edit: Copy + Owned + Equal + Shown, Message: Copy + Owned, View: Copy + Owned + Equal + Shown> {
@@ -36,34 +36,6 @@ pub type Subject<State: Copy + Owned, Edit: Copy + Owned + Equal + Shown, Messag
 // updates, and at least one. A judgment is a step after which its replica had an update, and some
 // expectation answered.
 pub data Agreement { histories: Int, comparisons: Int, judgments: Int = 0 }
-
-pub type Problem<Edit, View> =
-  | diverged(Divergence<Edit, View>)
-  // A replica didn't show this view, which was expected of it.
-  | wrong_view(Mistake<Edit, View>, View)
-  // A replica's view broke the rule with this name.
-  | broken_rule(Mistake<Edit, View>, Text)
-  // There are no expectations, and no two replicas ever had the same updates, apart from none at
-  // all, so nothing was tested.
-  | nothing_compared
-  // One of the expectations never answered for a replica that had an update.
-  | nothing_judged
-  // The step at this position in a history that was given to `replay` can't happen.
-  | impossible_step(Size, Refusal)
-
-Problem<Edit: Shown, View: Shown> is Shown {
-  fn text(self) -> Text {
-    match self {
-      :diverged(found) => "{found}"
-      :wrong_view(found, _) | :broken_rule(found, _) => "{found}"
-      :nothing_compared =>
-        "Nothing was compared, since no two replicas came to hold the same updates."
-      :nothing_judged =>
-        "Nothing was judged, since an expectation never answered for a replica that had an update."
-      :impossible_step(position, refusal) => "Step {position} can't happen: {refusal.explanation}."
-    }
-  }
-}
 
 // Describes a type whose replicas send each other their whole states, from their first ones on.
 // - `start` returns a replica's first state, given its number.
@@ -152,15 +124,15 @@ pub fn Subject.check(self, delivery: Delivery, options: Options = Options {}) ->
     Growth.explore.calls.size == result.histories == options.histories
   }
 
-  claim if fails :diverged(found) { found.timeline.delivery == delivery }
+  claim if fails :diverged(found) { found.finding.timeline.delivery == delivery }
   claim if fails :wrong_view(found, expected) {
-    found.timeline.delivery == delivery and found.view != expected
+    found.finding.timeline.delivery == delivery and found.view != expected
   }
 
-  claim if fails :broken_rule(found, _) { found.timeline.delivery == delivery }
+  claim if fails :broken_rule(found, _) { found.finding.timeline.delivery == delivery }
 
   coverage = Search { behavior: @behavior, delivery, options }.run() catch found {
-    fail problem(found)
+    fail problem.of(found)
   }
 
   @agreement(options.histories, coverage)
@@ -175,18 +147,18 @@ pub fn Subject.replay(self, delivery: Delivery, recorded: History<Edit>) -> igno
     Run.play.calls.size == recorded.steps.size and Run.play never failed
   }
 
-  claim if fails :diverged(found) { found.timeline.delivery == delivery }
+  claim if fails :diverged(found) { found.finding.timeline.delivery == delivery }
   claim if fails :wrong_view(found, expected) {
-    found.timeline.delivery == delivery and found.view != expected
+    found.finding.timeline.delivery == delivery and found.view != expected
   }
 
-  claim if fails :broken_rule(found, _) { found.timeline.delivery == delivery }
+  claim if fails :broken_rule(found, _) { found.finding.timeline.delivery == delivery }
 
   var played = Run.new(@behavior, delivery, recorded.replicas), coverage = Coverage {}
-  if finding.of(played) is some(found) { fail problem(found) }
+  if finding.of(played) is some(found) { fail problem.of(found) }
   for position, step in recorded.steps {
     played.play(step) catch refusal { fail :impossible_step(position, refusal) }
-    if finding.of(played) is some(found) { fail problem(found) }
+    if finding.of(played) is some(found) { fail problem.of(found) }
     coverage.add(played.coverage())
   }
 
@@ -212,18 +184,6 @@ fn Subject.agreement(self, histories: Int, coverage: Coverage) -> Agreement
   }
 
   Agreement { histories, comparisons: coverage.comparisons, judgments: coverage.judgments }
-}
-
-fn problem<Edit: Copy + Owned, View: Copy + Owned>(
-  take found: Finding<Edit, View>,
-) -> Problem<Edit, View> {
-  match take found {
-    :diverged(report) => :diverged(report)
-    :mistaken(report) => match report.reason {
-      :should_show(expected) => :wrong_view(report, expected)
-      :breaks(name) => :broken_rule(report, name)
-    }
-  }
 }
 
 fn send_state<State: Copy + Owned>(state: State) -> State? { state }

@@ -29,7 +29,7 @@ internal data Search<State: Copy + Owned, Edit: Copy + Owned + Equal, Message: C
 internal fn Search.run(self) -> Coverage fails Finding<Edit, View> {
   claim if succeeds { always_sound() }
   claim if succeeds { Growth.explore.calls.size == @options.histories }
-  claim if fails found { found.timeline().delivery == @delivery }
+  claim if fails found { found.timeline.delivery == @delivery }
 
   var coverage = Coverage {}
   for index in 0..@options.histories {
@@ -43,7 +43,7 @@ internal fn Search.run(self) -> Coverage fails Finding<Edit, View> {
 // Removing steps can get stuck, as when an edit names a position or an id that the removal changes.
 // So this searches again, among histories with no more edits, and reduces all that fail.
 fn Search.smallest(self, take first: Finding<Edit, View>) -> Finding<Edit, View> {
-  claim if first.timeline().delivery == @delivery { result.timeline().delivery == @delivery }
+  claim if first.timeline.delivery == @delivery { result.timeline.delivery == @delivery }
 
   var best = @reduced(first)
   for index in 0..@options.histories {
@@ -67,7 +67,7 @@ fn Search.reduced(self, take found: Finding<Edit, View>) -> Finding<Edit, View> 
 fn Search.explore(self, index: Size, most_edits: Size) -> Coverage fails Finding<Edit, View> {
   require index < @options.histories
   claim if succeeds { always_sound() }
-  claim if fails found { found.timeline().delivery == @delivery }
+  claim if fails found { found.timeline.delivery == @delivery }
   claim Growth.explore.calls.size == 1
   claim before Run.new(_, delivery, replicas) {
     delivery == @delivery and replicas <= @options.replicas
