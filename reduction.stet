@@ -3,11 +3,10 @@
 // A smaller history is never cut out of the larger one's results. It's played from the start, so
 // its updates are made afresh, and a step that has lost what it depends on is left out.
 
+import ./attempt { Attempt, Cut, Fallback, StepKind, kind_of }
 import ./finding { Finding }
-import ./flaw { Flaw }
-import ./history { Step }
 import ./run { Behavior, Run }
-import ./timeline { Replica, Source }
+import ./timeline { Replica }
 
 internal type Reduction<State: Copy + Owned, Edit: Copy + Owned + Equal, Message: Copy + Owned, View: Copy + Owned + Equal> {
   behavior: Behavior<State, Edit, Message, View>,
@@ -23,45 +22,6 @@ internal type Reduction<State: Copy + Owned, Edit: Copy + Owned + Equal, Message
   // A smaller history is never found by loosening the conditions.
   claim every method { @best.timeline.delivery == old @best.timeline.delivery }
   claim if @opening is some(run) { run.timeline.delivery == @best.timeline.delivery }
-
-// A way in which a history might be made smaller.
-type Cut =
-  // Every cut sheds the replicas that never act. This one does nothing else.
-  | idle_replicas
-  // Those from the first of these positions to the second.
-  | edits(Size, Size)
-  | deliveries(Size, Size)
-  // All of its steps, and the merges of its first state.
-  | replica(Replica)
-  // The second replica takes over those of the first.
-  | hand_over(Replica, Replica)
-  | swap(Replica, Replica)
-
-fn Cut.removes<Edit>(self, at: Size, step: Step<Edit>) -> Bool {
-  match self {
-    :edits(first, last) => first <= at <= last and step is :makes(_, _)
-    :deliveries(first, last) => first <= at <= last and step is not :makes(_, _)
-    :replica(replica) => step.names(replica)
-    :idle_replicas | :hand_over(_, _) | :swap(_, _) => false
-  }
-}
-
-fn Cut.rename(self, replica: Replica) -> Replica {
-  match self {
-    :hand_over(a, b) | :swap(a, b) if replica == a => b
-    :swap(a, b) if replica == b => a
-    else => replica
-  }
-}
-
-// What a step receives when the message that it had received is no longer sent.
-type Fallback =
-  // The sender's state after its step before that one, if it has such a step.
-  | older_state
-  // Nothing, so the step is lost too.
-  | nothing
-  // As for `older_state`, but a sender with no such step sends its first state.
-  | older_or_first_state
 
 internal fn Reduction.new(
   behavior: Behavior<State, Edit, Message, View>,
@@ -82,57 +42,76 @@ internal fn Reduction.run(edit self) {
   }
 }
 
-// A full round plays the history about twice for each of its steps. So it waits until a quick one
-// can do no more, which often leaves far fewer replicas and steps.
+// How hard a round tries to remove steps.
+type Effort =
+  // It skips the rest of the runs of one length after a failure, if trying them would be slow.
+  | quick
+  // It tries every run, and so plays the history about twice for each of its steps.
+  | full
+
+// A full round waits until a quick one can do no more, which often leaves far fewer replicas and
+// steps.
 fn Reduction.run_with(edit self, fallbacks: [Fallback]) {
   @fallbacks = fallbacks
-  while @round(is_quick: true) or @round(is_quick: false) {}
+  while @round(:quick) or @round(:full) {}
 }
 
 // Tries each kind of cut, and returns true if any gave a new best.
-fn Reduction.round(edit self, is_quick: Bool) -> Bool {
+fn Reduction.round(edit self, effort: Effort) -> Bool {
   before = @best.bulk()
-  _ = @attempt(:idle_replicas)
-  @remove_steps(is_quick, edits: true)
+  _ = @try_cut(:idle_replicas)
+  @remove_steps(:edits, effort)
   @remove_replicas()
-  @remove_steps(is_quick, edits: false)
+  @remove_steps(:deliveries, effort)
   @rename_replicas()
   @best.bulk() != before
 }
 
+// These two are rules of thumb. A full round tries all that they put off, but they decide the order
+// of the cuts, so changing either can change a large report.
+//
+// Long runs remove the most and are few, so the first five or six lengths are never put off.
+const few_attempts = 32
+
+// An attempt plays each step, and looks at each replica after it. Trying every step of a history
+// with 4 replicas and about 300 steps takes this much, so nothing is put off in a smaller one.
+const little_work = 400_000
+
 // Whether so many attempts would take long enough to put them off for a full round. That isn't done
 // lightly, since edits matter most, and one can get harder to remove once a replica has gone.
 fn Reduction.would_be_slow(self, attempts: Int) -> Bool {
-  whole = @best.history
-  attempts > 32 and attempts * whole.steps.size * whole.replicas > 400_000
+  work = attempts * @best.history.steps.size * @best.history.replicas
+  attempts > few_attempts and work > little_work
 }
 
-// Removes edits, or else deliveries: first in long runs, and finally one at a time.
-fn Reduction.remove_steps(edit self, is_quick: Bool, edits: Bool) {
-  var positions = @positions(edits)
-  var length = positions.size
+// Removes steps of one kind: first in long runs, and finally one at a time.
+fn Reduction.remove_steps(edit self, kind: StepKind, effort: Effort) {
+  var length = @positions(kind).size
   while length >= 1 {
-    var start = 0
-    while start < positions.size {
-      first = positions[start]
-      last = positions[min(start + length, positions.size) - 1]
-      if @attempt(if edits { :edits(first, last) } else { :deliveries(first, last) }) {
-        positions = @positions(edits)
-      } else if is_quick and @would_be_slow(positions.size / length) {
-        break
-      } else {
-        start += length
-      }
-    }
-
+    @remove_runs(kind, length, effort)
     length /= 2
   }
 }
 
-fn Reduction.positions(self, edits: Bool) -> List<Size> {
+// Tries to remove each run of `length` steps of this kind, from first to last.
+fn Reduction.remove_runs(edit self, kind: StepKind, length: Size, effort: Effort) {
+  var positions = @positions(kind), start = 0
+  while start < positions.size {
+    last = positions[min(start + length, positions.size) - 1]
+    if @try_cut(:steps(kind, positions[start], last)) {
+      positions = @positions(kind)
+    } else if effort is :quick and @would_be_slow(positions.size / length) {
+      return
+    } else {
+      start += length
+    }
+  }
+}
+
+fn Reduction.positions(self, kind: StepKind) -> List<Size> {
   var found = List<Size>()
   for at, step in @best.history.steps {
-    if (step is :makes(_, _)) == edits { found.push(at) }
+    if kind_of(step) == kind { found.push(at) }
   }
 
   found
@@ -141,9 +120,9 @@ fn Reduction.positions(self, edits: Bool) -> List<Size> {
 // Removes each replica, or else has another take over its steps.
 fn Reduction.remove_replicas(edit self) {
   for replica in @best.lanes() {
-    if @attempt(:replica(replica)) { continue }
+    if @try_cut(:replica(replica)) { continue }
     for heir in @best.lanes() {
-      if heir != replica and @attempt(:hand_over(replica, heir)) { break }
+      if heir != replica and @try_cut(:hand_over(replica, heir)) { break }
     }
   }
 }
@@ -153,13 +132,13 @@ fn Reduction.remove_replicas(edit self) {
 fn Reduction.rename_replicas(edit self) {
   for a in 0..@best.lanes().size {
     for b in @best.lanes() {
-      if a < b { _ = @attempt(:swap(a, b)) }
+      if a < b { _ = @try_cut(:swap(a, b)) }
     }
   }
 }
 
 // Returns true if the cut gave a new best.
-fn Reduction.attempt(edit self, cut: Cut) -> Bool {
+fn Reduction.try_cut(edit self, cut: Cut) -> Bool {
   for fallback in copy @fallbacks {
     if not @tried.add((cut, fallback)) { continue }
     @best = @play(cut, fallback) else continue
@@ -171,73 +150,26 @@ fn Reduction.attempt(edit self, cut: Cut) -> Bool {
   false
 }
 
-// Plays the steps that are kept, as far as they're still possible, until they show a problem.
-// Returns it if it's smaller than the best.
+// Returns what the best history shows once it's cut, if that's a smaller finding.
 fn Reduction.play(edit self, cut: Cut, fallback: Fallback) -> Finding<Edit, View>? {
   claim if result is some(found) { found.timeline.delivery == @best.timeline.delivery }
 
-  steps = @best.history.steps.map(step => match step {
-    :makes(replica, change) => Step<Edit>.makes(cut.rename(replica), change)
-    :receives(replica, source) => Step<Edit>.receives(cut.rename(replica), source)
-    :receives_first_state(replica, sender) =>
-      Step<Edit>.receives_first_state(cut.rename(replica), cut.rename(sender))
-  })
+  attempt = Attempt.new(@best.history.steps, cut, fallback)
+  var run = @played_up_to(cut.unchanged_steps(), @replicas_for(attempt.lanes))
+  flaw = try attempt.play(edit run)
 
-  var lanes = List<Replica>()
-  for at, step in steps {
-    if cut.removes(at, step) { continue }
-    _ = lanes.push_unique(step.event().replica)
+  // A finding copies its run, and most attempts are no smaller, so they're measured first.
+  if finding.measure(run.timeline, flaw) < @best.bulk() { finding.of(run) } else { none }
+}
 
-    // It takes no step to send a first state.
-    if step is :receives_first_state(_, sender) { _ = lanes.push_unique(sender) }
-    if fallback is :older_or_first_state and step is :receives(_, source) {
-      _ = lanes.push_unique(steps[source].event().replica)
-    }
-  }
+// Returns how many replicas to start, if these are the ones that take part.
+fn Reduction.replicas_for(self, lanes: [Replica]) -> Size {
+  // With no steps, all that's left to find is a flaw at the start.
+  highest = lanes.max() else return @best.flaw.replica() + 1
 
-  // With no steps, all that's left to find is a problem at the start. With echoes, a replica can
-  // come to disagree with one that takes no part, so a disagreement keeps a second one.
-  fewest = if @best.timeline.delivery.echoes and @best.flaw is :disagreement(_) { 2 } else { 1 }
-
-  replicas = max(fewest, 1 + (lanes.max() else @best.flaw.replica()))
-  unchanged = if cut is :edits(first, _) | :deliveries(first, _) { first } else { 0 }
-  var run = @played_up_to(unchanged, replicas)
-  if flaw.of(run) is some(found) { return @if_smaller(run, found) }
-
-  // For each of the old steps, the message that takes the place of its own, if any.
-  var stand_ins = List<Source?>()
-  var latest = List.filled_by(replicas, replica => {
-    if fallback is :older_or_first_state { some(Source.first_state(replica)) } else { none }
-  })
-
-  for at, step in steps {
-    replica = step.event().replica
-    if at < unchanged {
-      latest[replica] = :step(at)
-      stand_ins.push(latest[replica])
-      continue
-    }
-
-    is_played = not cut.removes(at, step) and play_if_possible(edit run, step, stand_ins)
-    if is_played {
-      if flaw.of(run) is some(found) { return @if_smaller(run, found) }
-      latest[replica] = :step(run.steps.size - 1)
-    }
-
-    has_stand_in = is_played or (fallback is not :nothing and replica < replicas)
-    stand_ins.push(if has_stand_in { latest[replica] } else { none })
-  }
-
-  // A removal may have left the replicas with different updates, so let them catch up.
-  for replica in lanes {
-    for at in 0..run.steps.size {
-      if not run.timeline.is_news(replica, at) { continue }
-      run.play(:receives(replica, at)) catch _ { panic("the oldest news is allowed to arrive") }
-      if flaw.of(run) is some(found) { return @if_smaller(run, found) }
-    }
-  }
-
-  none
+  // An echo can make a replica disagree with one that takes no part, so A alone keeps B beside it.
+  needs_witness = @best.timeline.delivery.echoes and @best.flaw is :disagreement(_)
+  if highest == 0 and needs_witness { 2 } else { highest + 1 }
 }
 
 // Returns a run of the best history's first `count` steps.
@@ -259,27 +191,4 @@ fn Reduction.played_up_to(
 
   if count > 0 { @opening = run }
   run
-}
-
-// A finding copies its whole run, and most attempts are no smaller, so they're measured first.
-fn Reduction.if_smaller(
-  self,
-  run: Run<State, Edit, Message, View>,
-  found: Flaw<View>,
-) -> Finding<Edit, View>? {
-  if finding.measure(run.timeline, found) < @best.bulk() { finding.of(run) } else { none }
-}
-
-fn play_if_possible<State: Copy + Owned, Edit: Copy + Owned + Equal, Message: Copy + Owned, View: Copy + Owned + Equal>(
-  edit run: Run<State, Edit, Message, View>,
-  step: Step<Edit>,
-  stand_ins: [Source?],
-) -> Bool {
-  moved: Step<Edit> = match step {
-    :makes(_, _) | :receives_first_state(_, _) => step
-    :receives(replica, source) => history.receiving(replica, stand_ins[source] else return false)
-  }
-
-  run.play(moved) catch _ { return false }
-  true
 }

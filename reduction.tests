@@ -1,4 +1,4 @@
-import ./history { History }
+import ./history { History, Step }
 import ./replicas { Subject }
 import ./tests/counts { Counts }
 import ./tests/expecting
