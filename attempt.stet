@@ -131,8 +131,11 @@ fn Attempt.catch_up<Edit, State: Copy + Owned, Message: Copy + Owned, View: Copy
 ) -> Flaw<View>? {
   for replica in @lanes {
     for at in 0..run.steps.size {
-      if not run.timeline.is_news(replica, at) { continue }
-      run.play(:receives(replica, at)) catch _ { panic("the oldest news is allowed to arrive") }
+      if not run.timeline.would_add_updates(replica, at) { continue }
+      run.play(:receives(replica, at)) catch _ {
+        panic("the oldest such message is allowed to arrive")
+      }
+
       if flaw.of(run) is some(found) { return found }
     }
   }

@@ -4,7 +4,7 @@ import json
 import unicode
 import ./finding { Finding }
 import ./history { Step }
-import ./timeline { Replica, Source, Timeline }
+import ./timeline { Event, Replica, Source, Timeline }
 
 internal fn draw<Edit: Shown, View: Shown>(finding: Finding<Edit, View>) -> Text {
   steps = finding.history.steps
@@ -66,12 +66,11 @@ fn step_table<Edit: Shown, View: Shown>(
       :receives_first_state(_, sender) => arrival(timeline, at, :first_state(sender))
     }
 
-    replica = timeline.events[at].replica
-    sender = timeline.events[at].source.map(source => timeline.sender(source))
+    event = timeline.events[at]
     rows.push([
       "{at}",
-      lane_row(lanes, replica, sender),
-      "{replica_name(replica)} {action}",
+      lane_row(timeline, lanes, event),
+      "{replica_name(event.replica)} {action}",
       one_line("{shown[at]}"),
     ])
   }
@@ -83,13 +82,13 @@ const lane_width = 4
 
 // Draws an edit as `*`, and an arrival as an arrow from its sender's lane, as in `+-->o`. An echo
 // has no arrow.
-fn lane_row(lanes: [Replica], replica: Replica, sender: Replica?) -> Text {
+fn lane_row(timeline: Timeline, lanes: [Replica], event: Event) -> Text {
   var row = lanes.map(_ => "|").join(" ".repeat(lane_width - 1)).into_bytes()
-  to = column(lanes, replica)
-  if sender == replica {
+  to = column(lanes, event.replica)
+  if timeline.is_echo(event) {
     row[to] = 'o'
-  } else if sender is some(other) {
-    from = column(lanes, other)
+  } else if event.source is some(source) {
+    from = column(lanes, timeline.sender(source))
     for at in min(from, to)..max(from, to) { row[at] = '-' }
     if from < to { row[to - 1] = '>' } else { row[to + 1] = '<' }
     row[from] = '+'
@@ -108,9 +107,8 @@ fn column(lanes: [Replica], replica: Replica) -> Int {
 // Says what the step `at` receives, and whether it has arrived before.
 fn arrival(timeline: Timeline, at: Size, source: Source) -> Text {
   event = timeline.events[at]
-  sender = timeline.sender(source)
-  is_echo = sender == event.replica
-  whose: Text = if is_echo { "its own" } else { "{replica_name(sender)}'s" }
+  is_echo = timeline.is_echo(event)
+  whose: Text = if is_echo { "its own" } else { "{replica_name(timeline.sender(source))}'s" }
   message = match source {
     :step(sent) if timeline.payload is :updates =>
       "receives {if is_echo { "its own " } else { "" }}{update_name(timeline, sent)}"

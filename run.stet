@@ -251,9 +251,6 @@ internal fn Run.play(edit self, step: Step<Edit>) fails Refusal {
 // Returns the replica of the latest step. Only its view can have changed since the step before.
 fn Run.latest(self) -> Replica { @timeline.events.last()?.replica else 0 }
 
-// Returns the replicas that the latest step's can be compared with.
-fn Run.peers(self) -> List<Replica> { @timeline.peers(@latest()) }
-
 // Returns what the latest step counts for.
 internal fn Run.coverage(self) -> Coverage {
   if not @timeline.has_updates(@latest()) { return Coverage {} }
@@ -274,10 +271,17 @@ internal fn Run.disagreement(self) -> (Replica, Replica)? {
 
   claim if @others_agree() { (result is none) == @agrees() }
   claim if result is none {
-    every other in @peers() { @views[other] == @views[@latest()] }
+    every other, view in @views {
+      if @timeline.is_peer(@latest(), other) { view == @views[@latest()] }
+    }
   }
 
   latest = @latest()
-  peer = try @peers().first_where(other => @views[other] != @views[latest])
-  (min(peer, latest), max(peer, latest))
+  for other, view in @views {
+    if @timeline.is_peer(latest, other) and view != @views[latest] {
+      return (min(other, latest), max(other, latest))
+    }
+  }
+
+  none
 }

@@ -83,8 +83,8 @@ fn Sources.add_all(edit self, other: Sources) {
   @first_states.add_all(other.first_states)
 }
 
-// What a step sent. It's empty if the step sent nothing.
-type Message {
+// What's known of a step's message without opening it. It's empty if the step sent nothing.
+type Envelope {
   // The updates that a state brings. An update only brings itself, which needs no set.
   carries: BitSet = BitSet.new(),
   // The messages that the declared order puts before it.
@@ -109,7 +109,7 @@ pub type Timeline {
   pub readonly payload: Payload,
   pub readonly delivery: Delivery,
   pub readonly events: List<Event>,
-  messages: List<Message>,
+  envelopes: List<Envelope>,
   lanes: List<Lane>,
 }
   // Every event was allowed when it happened.
@@ -124,20 +124,14 @@ pub type Timeline {
   }
 
   // The sets say what the events do.
-  claim @messages.size == @events.size
-  claim every at, message in @messages {
+  claim @envelopes.size == @events.size
+  claim every at, envelope in @envelopes {
     if rules.is_message(@payload, @events, at) {
-      describes_message(message, @payload, @delivery.order, @events[..at + 1])
+      describes_envelope(envelope, @payload, @delivery.order, @events[..at + 1])
     }
   }
   claim every replica, lane in @lanes {
-    describes_lane(lane, @payload, @delivery.order, @events, replica)
-  }
-  claim every replica, lane in @lanes {
-    every step: Int {
-      lane.unechoed.has(step)
-        == (@payload is :updates and @delivery.echoes and is_unechoed(@events, replica, step))
-    }
+    describes_lane(lane, @payload, @delivery, @events, replica)
   }
 
 pub fn Timeline.new(payload: Payload, delivery: Delivery, replicas: Size) -> Timeline {
@@ -150,7 +144,7 @@ pub fn Timeline.new(payload: Payload, delivery: Delivery, replicas: Size) -> Tim
     lane
   })
 
-  Timeline { payload, delivery, events: [], messages: [], lanes }
+  Timeline { payload, delivery, events: [], envelopes: [], lanes }
 }
 
 pub fn Timeline.replicas(self) -> Size { @lanes.size }
@@ -160,6 +154,11 @@ pub fn Timeline.sender(self, source: Source) -> Replica {
     :step(at) => @events[at].replica
     :first_state(replica) => replica
   }
+}
+
+// Whether an event brings a replica a message that it sent itself.
+pub inline fn Timeline.is_echo(self, event: Event) -> Bool {
+  event.source is some(source) and @sender(source) == event.replica
 }
 
 // Returns the replicas that take part, in the order that they first act or are heard from, and then
@@ -198,26 +197,17 @@ pub fn Timeline.have_same_updates(self, a: Replica, b: Replica) -> Bool {
   @lanes[a].updates.has_all(@lanes[b].updates) and @lanes[b].updates.has_all(@lanes[a].updates)
 }
 
-// Returns the other replicas that have exactly the updates that this one has.
-pub fn Timeline.peers(self, replica: Replica) -> List<Replica> {
-  claim every other: Replica {
-    result.has(other)
-      == (other < @replicas() and other != replica and @have_same_updates(replica, other))
-  }
+// Whether `other` is another replica that has exactly the updates that this one has.
+pub fn Timeline.is_peer(self, replica: Replica, other: Replica) -> Bool {
+  claim result == (other != replica and rules.have_same_updates(@payload, @events, replica, other))
 
-  var peers = List<Replica>()
-  for other in 0..@lanes.size {
-    if other != replica and @have_same_updates(replica, other) { peers.push(other) }
-  }
-
-  peers
+  other != replica and @have_same_updates(replica, other)
 }
 
-// Returns how many peers a replica has, without making a list of them.
 pub fn Timeline.count_peers(self, replica: Replica) -> Size {
   var count = 0
   for other in 0..@lanes.size {
-    if other != replica and @have_same_updates(replica, other) { count += 1 }
+    if @is_peer(replica, other) { count += 1 }
   }
 
   count
@@ -232,34 +222,37 @@ pub fn Timeline.refusal(self, event: Event) -> Refusal? {
   source = try event.source
   if source is :first_state(sender) and sender >= @lanes.size { return :no_such_replica }
   if not @was_sent(source) { return :not_sent }
-  is_echo = @sender(source) == event.replica
+  is_echo = @is_echo(event)
   if is_echo and not @delivery.echoes { return :own_message }
 
+  // The order only governs a message's first arrival.
   if lane.received.has(source) {
-    may_repeat = match @delivery.repeats {
-      :no_repeats => false
-      :back_to_back => lane.last_source == source
-      :any_time => true
-    }
-
-    return if may_repeat { none } else { :repeated }
+    return if lane.may_repeat(source, @delivery.repeats) { none } else { :repeated }
   }
 
-  // An update has to wait for those before it. A state includes those before it, so it needn't
-  // wait, but they can't arrive after it. An update's echo waits for its author's earlier echoes,
-  // and can be overtaken, since no other replica's update waits for it.
-  is_in_order = if @payload is :updates and source is :step(at) {
-    earlier = @messages[at].follows.steps
-    if is_echo {
-      not lane.overtaken.has(source) and not lane.unechoed.has_any(earlier)
-    } else {
-      lane.updates.has_all(earlier)
-    }
-  } else {
-    not lane.overtaken.has(source)
-  }
+  if @is_in_order(lane, source, is_echo) { none } else { :out_of_order }
+}
 
-  if is_in_order { none } else { :out_of_order }
+fn Lane.may_repeat(self, source: Source, repeats: Repeats) -> Bool {
+  match repeats {
+    :no_repeats => false
+    :back_to_back => @last_source == source
+    :any_time => true
+  }
+}
+
+// Whether the order lets a message first arrive in this lane now.
+fn Timeline.is_in_order(self, lane: Lane, source: Source, is_echo: Bool) -> Bool {
+  match (@payload, source) {
+    // A state includes those before it, so it needn't wait, but they can't arrive after it.
+    (:states, _) | (_, :first_state(_)) => not lane.overtaken.has(source)
+    // An update's echo waits for its author's earlier echoes. It can be overtaken too, since no
+    // other replica's update waits for it.
+    (:updates, :step(at)) if is_echo =>
+      not lane.overtaken.has(source) and not lane.unechoed.has_any(@envelopes[at].follows.steps)
+    // Any other update waits for those before it.
+    (:updates, :step(at)) => lane.updates.has_all(@envelopes[at].follows.steps)
+  }
 }
 
 fn Timeline.was_sent(self, source: Source) -> Bool {
@@ -271,16 +264,18 @@ fn Timeline.was_sent(self, source: Source) -> Bool {
 
 // Returns the messages that may reach a replica next and would bring it an update, oldest first.
 // There's always one if the replica lacks any update.
-pub fn Timeline.news(self, replica: Replica) -> List<Source> { @arrivals(replica, is_news: true) }
+pub fn Timeline.news(self, replica: Replica) -> List<Source> {
+  @arrivals(replica, wants_news: true)
+}
 
 // Returns the messages that may reach a replica next and would bring it nothing, oldest first.
 pub fn Timeline.old_news(self, replica: Replica) -> List<Source> {
-  @arrivals(replica, is_news: false)
+  @arrivals(replica, wants_news: false)
 }
 
-fn Timeline.arrivals(self, replica: Replica, is_news: Bool) -> List<Source> {
+fn Timeline.arrivals(self, replica: Replica, wants_news: Bool) -> List<Source> {
   var sources = List<Source>()
-  if @payload is :states and not is_news {
+  if @payload is :states and not wants_news {
     for sender in 0..@lanes.size {
       source = Source.first_state(sender)
       if @refusal(Event { replica, source }) is none { sources.push(source) }
@@ -289,7 +284,7 @@ fn Timeline.arrivals(self, replica: Replica, is_news: Bool) -> List<Source> {
 
   held = @lanes[replica].updates
   for at, event in @events {
-    if not sends(@payload, event) or @carries_only(at, held) == is_news { continue }
+    if not sends(@payload, event) or @carries_only(at, held) == wants_news { continue }
 
     source = Source.step(at)
     if @refusal(Event { replica, source }) is none { sources.push(source) }
@@ -298,14 +293,14 @@ fn Timeline.arrivals(self, replica: Replica, is_news: Bool) -> List<Source> {
   sources
 }
 
-// Whether the step `at` sent a message that would bring a replica an update. The oldest such
-// message may always reach it next.
-pub fn Timeline.is_news(self, replica: Replica, at: Size) -> Bool {
+// Whether the step `at` sent a message that carries an update which a replica lacks. The conditions
+// may not allow it yet, though they always allow the oldest such message.
+pub fn Timeline.would_add_updates(self, replica: Replica, at: Size) -> Bool {
   sends(@payload, @events[at]) and not @carries_only(at, @lanes[replica].updates)
 }
 
 inline fn Timeline.carries_only(self, at: Size, updates: BitSet) -> Bool {
-  if @payload is :updates { updates.has(at) } else { updates.has_all(@messages[at].carries) }
+  if @payload is :updates { updates.has(at) } else { updates.has_all(@envelopes[at].carries) }
 }
 
 // Adds an event, or fails and changes nothing.
@@ -325,25 +320,25 @@ pub fn Timeline.record(edit self, event: Event) fails Refusal {
 
     // A first state carries no update, and follows no message.
     if source is :step(sent) {
-      message = @messages[sent]
+      envelope = @envelopes[sent]
       match @payload {
         :updates => lane.updates.add(sent)
-        :states => lane.updates.add_all(message.carries)
+        :states => lane.updates.add_all(envelope.carries)
       }
 
-      lane.overtaken.add_all(message.follows)
+      lane.overtaken.add_all(envelope.follows)
       lane.unechoed.remove(sent)
-      if @delivery.order is :causal { lane.earlier.add_all(message.follows) }
+      if @delivery.order is :causal { lane.earlier.add_all(envelope.follows) }
     }
   } else {
     lane.updates.add(at)
     if @payload is :updates and @delivery.echoes { lane.unechoed.add(at) }
   }
 
-  @messages.push(match @payload {
-    :states => Message { carries: lane.updates, follows: lane.earlier }
-    :updates if event.source is none => Message { follows: lane.earlier }
-    :updates => Message {}
+  @envelopes.push(match @payload {
+    :states => Envelope { carries: lane.updates, follows: lane.earlier }
+    :updates if event.source is none => Envelope { follows: lane.earlier }
+    :updates => Envelope {}
   })
 
   if sends(@payload, event) and @delivery.order is not :any_order { lane.earlier.add(:step(at)) }
@@ -356,7 +351,7 @@ pub fn Timeline.record(edit self, event: Event) fails Refusal {
   // A message follows the same ones now as when it was sent.
   prove if event.source is some(:step(source)) {
     every step: Int {
-      before.messages[source].follows.steps.has(step)
+      before.envelopes[source].follows.steps.has(step)
         == rules.comes_before(@payload, @delivery.order, before.events, step, source)
     }
   }
@@ -411,9 +406,9 @@ pub fn Timeline.record(edit self, event: Event) fails Refusal {
 
 fn sends(payload: Payload, event: Event) -> Bool { payload is :states or event.source is none }
 
-// Whether this is the message of the last of these events.
-spec fn describes_message(
-  message: Message,
+// Whether this is the envelope of the last of these events.
+spec fn describes_envelope(
+  envelope: Envelope,
   payload: Payload,
   order: Order,
   events: [Event],
@@ -421,13 +416,13 @@ spec fn describes_message(
   at = events.size - 1
   at >= 0
     and (every sender: Int {
-      message.follows.first_states.has(sender)
+      envelope.follows.first_states.has(sender)
         == rules.first_state_comes_before(payload, order, events, sender, at)
     })
     and every step: Int {
-      message.follows.steps.has(step) == rules.comes_before(payload, order, events, step, at)
+      envelope.follows.steps.has(step) == rules.comes_before(payload, order, events, step, at)
         and if payload is :states {
-          message.carries.has(step) == rules.has_update(payload, events, events[at].replica, step)
+          envelope.carries.has(step) == rules.has_update(payload, events, events[at].replica, step)
         }
     }
 }
@@ -435,10 +430,11 @@ spec fn describes_message(
 spec fn describes_lane(
   lane: Lane,
   payload: Payload,
-  order: Order,
+  delivery: Delivery,
   events: [Event],
   replica: Int,
 ) -> Bool {
+  order = delivery.order
   (every step: Int {
     lane.updates.has(step) == rules.has_update(payload, events, replica, step)
   })
@@ -453,6 +449,9 @@ spec fn describes_lane(
     })
     and (every step: Int {
       lane.overtaken.steps.has(step) == is_overtaken(payload, order, events, replica, step)
+    })
+    and (every step: Int {
+      lane.unechoed.has(step) == is_unechoed(payload, delivery, events, replica, step)
     })
     and (every sender: Int {
       lane.received.first_states.has(sender)
@@ -495,8 +494,16 @@ spec fn is_overtaken(
   }
 }
 
-spec fn is_unechoed(events: [Event], replica: Int, step: Int) -> Bool {
-  rules.is_edit(events, step)
+spec fn is_unechoed(
+  payload: Payload,
+  delivery: Delivery,
+  events: [Event],
+  replica: Int,
+  step: Int,
+) -> Bool {
+  payload is :updates
+    and delivery.echoes
+    and rules.is_edit(events, step)
     and events[step].replica == replica
     and not rules.has_received(events, replica, step)
 }

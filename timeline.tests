@@ -154,7 +154,7 @@ test "it allows exactly what the model allows" (payload: Payload, delivery: Deli
       expect timeline.news(replica).is_empty() == has_all
 
       steps = List.filled_by(timeline.events.size, at => Size(at))
-      oldest = steps.find_where(at => timeline.is_news(replica, at))
+      oldest = steps.find_where(at => timeline.would_add_updates(replica, at))
       expect timeline.news(replica).first() == oldest.map(at => Source.step(at))
     }
 
