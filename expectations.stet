@@ -12,7 +12,7 @@ pub data Update<Edit> {
   number: Size,
   change: Edit,
   // The updates that its author had when making it, in the order that they were made. It's frozen
-  // so that listing a replica's updates, which happens at every step, doesn't copy it.
+  // so that all of the replicas' lists, and all copies of a run, share it.
   had: Frozen<List<UpdateId>>,
 }
 

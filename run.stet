@@ -1,7 +1,7 @@
 // Plays steps on replicas of the user's type, and judges and compares what they show.
 
 import ./expectations { Expectations, Rejection, Update }
-import ./history { Step }
+import ./history { Count, Step }
 import ./holdings { Holdings }
 import ./lemmas
 import ./rules
@@ -36,6 +36,12 @@ internal fn Coverage.add(edit self, more: Coverage) {
   @opinions += more.opinions
 }
 
+// The user's expected view, and the list of updates that it's given for each replica.
+type ExpectedView<Edit: Copy + Owned, View> {
+  answer: fn([Update<Edit>]) -> View?,
+  held: Holdings<Edit>,
+}
+
 internal type Run<State: Copy + Owned, Edit: Copy + Owned + Equal, Message: Copy + Owned, View: Copy + Owned + Equal> {
   behavior: Behavior<State, Edit, Message, View>,
   pub readonly timeline: Timeline,
@@ -46,12 +52,12 @@ internal type Run<State: Copy + Owned, Edit: Copy + Owned + Equal, Message: Copy
   pub readonly steps: List<Step<Edit>> = [],
   sent: List<Message?> = [],
   pub readonly shown: List<View> = [],
-  // These are only kept if there's an expected view: what it's given for each replica, and what the
-  // replicas that are judged at this point should show.
-  held: Holdings<Edit>,
-  expected: View? = none,
+  // This is none if the type has no expected view, and then no lists are kept.
+  expected_view: ExpectedView<Edit, View>?,
   // All replicas are judged at the start, and from then on it's the latest step's.
   pub readonly rejection: Rejection<View>? = none,
+  // Whether the expected view answered in that judgment.
+  has_opinion: Bool = false,
 }
   // The timeline has vouched for every step.
   claim @steps.size == @timeline.events.size
@@ -60,16 +66,15 @@ internal type Run<State: Copy + Owned, Edit: Copy + Owned + Equal, Message: Copy
   // Each replica has a state and a view.
   claim @states.size == @timeline.replicas() and @views.size == @states.size
 
-  // Nothing is expected without an expected view. With one, each edit has its update, and each
-  // replica's list has an item for each update that it has, and no other.
-  claim if @behavior.expectations.view is none {
-    @expected is none
-  } else {
-    @held.made.size == @steps.size
-      and @held.replicas.size == @states.size
-      and @held.describe(@timeline.payload, @timeline.events)
+  // The expected view is the user's. Each edit has its update there, and each replica's list has an
+  // item for each update that it has, and no other.
+  claim identical(@expected_view?.answer, @behavior.expectations.view)
+  claim if @expected_view?.held is some(held) {
+    held.made.size == @steps.size
+      and held.replicas.size == @states.size
+      and held.describe(@timeline.payload, @timeline.events)
+      and every at, made in held.made { is_made_by(made, @steps[at]) }
   }
-  claim every at, made in @held.made { at < @steps.size and is_made_by(made, @steps[at]) }
 
   claim if @behavior.expectations.is_empty() { @rejection is none }
   claim if @rejection is some(found) and found.reason is :should_show(expected) {
@@ -113,6 +118,16 @@ spec fn Run.has_current_views(self) -> Bool {
   every replica, state in @states { identical(@views[replica], @behavior.view(state)) }
 }
 
+// Whether `rejection` is the true verdict on the replicas from `first` to `last`.
+spec fn Run.has_judged(self, first: Int, last: Int, expected: View?) -> Bool {
+  match @rejection {
+    none => every view in @views[first..=last] { @behavior.expectations.accept(expected, view) }
+    some(found) => first <= found.replica <= last
+      and identical(found.view, @views[found.replica])
+      and @behavior.expectations.reject(expected, found.view, found.reason)
+  }
+}
+
 internal spec fn Run.is_sound(self) -> Bool { @agrees() and @rejection is none }
 
 // Does nothing. It marks each point that a history reaches, at its start and after each step, so
@@ -127,22 +142,14 @@ internal spec fn always_sound() -> Bool {
 internal fn Run.new(
   behavior: Behavior<State, Edit, Message, View>,
   delivery: Delivery,
-  replicas: Size,
+  replicas: Count,
 ) -> Run<State, Edit, Message, View> {
-  claim result.steps.is_empty() and result.has_current_views()
+  claim result.steps.is_empty() and result.views.size == replicas and result.has_current_views()
   claim always_sound() == result.is_sound()
   claim identical(result.behavior, behavior)
   claim match behavior.expectations.view {
-    some(expected_view) => identical(result.expected, expected_view([]))
-    none => result.expected is none
-  }
-
-  claim (result.rejection is none)
-    == every view in result.views { behavior.expectations.accept(result.expected, view) }
-  claim if result.rejection is some(found) {
-    found.replica < replicas
-      and identical(found.view, result.views[found.replica])
-      and behavior.expectations.reject(result.expected, found.view, found.reason)
+    some(expected_view) => result.has_judged(0, replicas - 1, expected_view([]))
+    none => result.has_judged(0, replicas - 1, none)
   }
 
   claim result.timeline.delivery == delivery and result.timeline.payload == behavior.payload
@@ -150,15 +157,13 @@ internal fn Run.new(
   states = List.filled_by(replicas, replica => behavior.start(replica))
   views = states.map(state => behavior.view(state))
   timeline = Timeline(behavior.payload, delivery, replicas)
-  held = Holdings<Edit>.new(if behavior.expectations.view is none { 0 } else { replicas })
-  expected = if behavior.expectations.view is some(expected_view) {
-    expected_view([])
-  } else {
-    none
-  }
+  expected_view = behavior.expectations.view.map(answer => ExpectedView {
+    answer,
+    held: Holdings<Edit>.new(replicas),
+  })
 
-  rejection = behavior.expectations.judge(expected, views, 0)
-  run = Run { behavior, timeline, states, views, held, expected, rejection }
+  var run = Run { behavior, timeline, states, views, expected_view }
+  run.judge(0, replicas - 1)
   reach(proof_only(run.is_sound()))
   run
 }
@@ -191,31 +196,43 @@ internal fn Run.play(edit self, step: Step<Edit>) fails Refusal {
   claim @timeline.delivery == old @timeline.delivery and identical(@behavior, old @behavior)
 
   // Its replica is judged by what it now shows, and the updates that it now has.
-  claim if succeeds {
-    (@rejection is none) == @behavior.expectations.accept(@expected, @views[step.event().replica])
-  }
-
-  claim if succeeds and @rejection is some(found) {
-    found.replica == step.event().replica
-      and identical(found.view, @views[found.replica])
-      and @behavior.expectations.reject(@expected, found.view, found.reason)
-  }
-
-  claim if succeeds and @behavior.expectations.view is some(expected_view) {
-    identical(@expected, expected_view(@held.replicas[step.event().replica].updates))
-  }
+  spec actor = step.event().replica
+  claim if succeeds { @has_judged(actor, actor, @expected(actor)) }
 
   // This is a condition and not a `proved require`, which importers would have to prove again.
   claim if (old self).agrees() { @others_agree() }
   claim if succeeds { always_sound() == @is_sound() }
   claim if (old self).has_current_views() { @has_current_views() }
 
-  event = step.event()
-  if event.replica >= @states.size { fail :no_such_replica }
-  if step is :makes(replica, change) and not @offered(replica).has(change) { fail :not_offered }
-  @timeline.record(event)
+  @check_offer(step)
+  @record(step)
+  @perform(step)
+  replica = step.event().replica
+  @judge(replica, replica)
 
-  edit state = @states[event.replica]
+  spec before = (old self).timeline.events
+  proof lemmas.others_keep_their_updates(@timeline.payload, before, step.event())
+  reach(proof_only(@is_sound()))
+}
+
+// Fails if the step is an edit that its replica can't make. The timeline knows nothing of edits.
+fn Run.check_offer(self, step: Step<Edit>) fails Refusal {
+  :makes(replica, change) = step else return
+  if replica >= @states.size { fail :no_such_replica }
+  if not @offered(replica).has(change) { fail :not_offered }
+}
+
+// Adds a step to the history, or fails and changes nothing if the conditions don't allow it.
+fn Run.record(edit self, step: Step<Edit>) fails Refusal {
+  @timeline.record(step.event())
+  @steps.push(step)
+  if edit @expected_view is some(expected_view) { expected_view.held.follow(step, @timeline) }
+}
+
+// Calls the user's functions for the step that has just been recorded.
+fn Run.perform(edit self, step: Step<Edit>) {
+  replica = step.event().replica
+  edit state = @states[replica]
   sent: Message? = match step {
     :makes(_, change) => @behavior.perform(edit state, change)
     :receives(_, source) => {
@@ -230,31 +247,40 @@ internal fn Run.play(edit self, step: Step<Edit>) fails Refusal {
   }
 
   view = @behavior.view(state)
-  @views[event.replica] = view
-  @steps.push(step)
+  @views[replica] = view
   @sent.push(sent)
   @shown.push(view)
-  if @behavior.expectations.view is some(expected_view) {
-    @held.follow(step, @timeline)
-    @expected = expected_view(@held.replicas[event.replica].updates)
+}
+
+// Judges the replicas from `first` to `last`, which all have the same updates.
+fn Run.judge(edit self, first: Replica, last: Replica) {
+  if @behavior.expectations.is_empty() { return }
+  expected = @expected(first)
+  @has_opinion = expected is not none
+  @rejection = @behavior.expectations.judge(expected, @views[first..=last], first)
+}
+
+// Returns what a replica should show now, if there's an expected view and it has an opinion.
+fn Run.expected(self, replica: Replica) -> View? {
+  claim match @behavior.expectations.view {
+    some(answer) => @expected_view?.held is some(held)
+      and identical(result, answer(held.replicas[replica].updates))
+    none => result is none
   }
 
-  if not @behavior.expectations.is_empty() {
-    judged = @views[event.replica..=event.replica]
-    @rejection = @behavior.expectations.judge(@expected, judged, event.replica)
-  }
-
-  proof lemmas.others_keep_their_updates(@timeline.payload, (old self).timeline.events, event)
-  reach(proof_only(@is_sound()))
+  expected_view = try @expected_view
+  expected_view.answer(expected_view.held.replicas[replica].updates)
 }
 
 // Returns the replica of the latest step. Only its view can have changed since the step before.
+// Before any step, replica 0 will do: no replica has an update yet, so it's compared with them all,
+// and if any two differ, one of them differs from it.
 fn Run.latest(self) -> Replica { @timeline.events.last()?.replica else 0 }
 
 // Returns what the latest step counts for.
 internal fn Run.coverage(self) -> Coverage {
   if not @timeline.has_updates(@latest()) { return Coverage {} }
-  opinions: Size = if @expected is none { 0 } else { 1 }
+  opinions: Size = if @has_opinion { 1 } else { 0 }
   Coverage {
     comparisons: @timeline.count_peers(@latest()),
     judgments: if @behavior.expectations.rules.is_empty() { opinions } else { 1 },

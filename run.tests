@@ -13,6 +13,12 @@ fn spelled_out(updates: [Update<Int>]) -> Text? {
   "{updates.map(update => (update.author, update.number, update.change, copy update.had.value))}"
 }
 
+// The view is always empty, so each judgment gives away what the expected view answered.
+fn answered(run: Run<Text, Int, Text, Text>) -> Text? {
+  :should_show(answer) = (try run.rejection).reason else return none
+  answer
+}
+
 test "an expected view is given the updates that the model lists, at the start and after each step" (
   delivery: Delivery,
   seed: Int,
@@ -26,11 +32,12 @@ test "an expected view is given the updates that the model lists, at the start a
     behavior = subject.with_expected_view(spelled_out).behavior
     recorded = playing.random_history(behavior.payload, delivery, 16, seed)
     var run = Run.new(behavior, delivery, recorded.replicas)
-    expect run.expected == spelled_out([])
+    expect answered(run) == spelled_out([])
     for at, step in recorded.steps {
       run.play(step)
-      expect run.expected
-        == spelled_out(judging.given(behavior.payload, recorded.steps[..=at], step.event().replica))
+      replica = step.event().replica
+      expect answered(run)
+        == spelled_out(judging.given(behavior.payload, recorded.steps[..=at], replica))
     }
   }
 }
