@@ -1,40 +1,13 @@
-// How a check or a replay fails, as an importer reads it. A `Divergence` and a `Mistake` only lay a
-// finding out as the fields that importers name, and leave all of the work to it.
+// Turns a finding into the problem that an importer reads. A `Divergence` and a `Mistake` only lay
+// a finding out as the fields that importers name, and leave all of the work to it.
 
 import ./drawing
 import ./expectations { Rejection }
 import ./finding { Finding }
 import ./flaw { Disagreement }
 import ./history { History }
-import ./timeline { Refusal, Replica }
-
-pub type Problem<Edit, View> =
-  | diverged(Divergence<Edit, View>)
-  // A replica didn't show this view, which was expected of it.
-  | wrong_view(Mistake<Edit, View>, View)
-  // A replica's view broke the rule with this name.
-  | broken_rule(Mistake<Edit, View>, Text)
-  // There are no expectations, and no two replicas ever had the same updates, apart from none at
-  // all, so nothing was tested.
-  | nothing_compared
-  // One of the expectations never answered for a replica that had an update.
-  | nothing_judged
-  // The step at this position in a history that was given to `replay` can't happen.
-  | impossible_step(Size, Refusal)
-
-pub Problem<Edit: Shown, View: Shown> is Shown {
-  fn text(self) -> Text {
-    match self {
-      :diverged(found) => "{found}"
-      :wrong_view(found, _) | :broken_rule(found, _) => "{found}"
-      :nothing_compared =>
-        "Nothing was compared, since no two replicas came to hold the same updates."
-      :nothing_judged =>
-        "Nothing was judged, since an expectation never answered for a replica that had an update."
-      :impossible_step(position, refusal) => "Step {position} can't happen: {refusal.explanation}."
-    }
-  }
-}
+import ./replicas { Problem }
+import ./timeline { Replica }
 
 // After the history's last step, the replicas `left` and `right` have exactly the same updates, and
 // show different things.

@@ -23,7 +23,6 @@ pub type Step<Edit> = history.Step<Edit>
 pub type History<Edit> = history.History<Edit>
 pub type Update<Edit> = expectations.Update<Edit>
 pub type UpdateId = expectations.UpdateId
-pub type Problem<Edit, View> = problem.Problem<Edit, View>
 pub type Divergence<Edit, View> = problem.Divergence<Edit, View>
 pub type Mistake<Edit, View> = problem.Mistake<Edit, View>
 
@@ -36,6 +35,34 @@ pub type Subject<State: Copy + Owned, Edit: Copy + Owned + Equal + Shown, Messag
 // updates, and at least one. A judgment is a step after which its replica had an update, and some
 // expectation answered.
 pub data Agreement { histories: Int, comparisons: Int, judgments: Int = 0 }
+
+pub type Problem<Edit, View> =
+  | diverged(Divergence<Edit, View>)
+  // A replica didn't show this view, which was expected of it.
+  | wrong_view(Mistake<Edit, View>, View)
+  // A replica's view broke the rule with this name.
+  | broken_rule(Mistake<Edit, View>, Text)
+  // There are no expectations, and no two replicas ever had the same updates, apart from none at
+  // all, so nothing was tested.
+  | nothing_compared
+  // One of the expectations never answered for a replica that had an update.
+  | nothing_judged
+  // The step at this position in a history that was given to `replay` can't happen.
+  | impossible_step(Size, Refusal)
+
+Problem<Edit: Shown, View: Shown> is Shown {
+  fn text(self) -> Text {
+    match self {
+      :diverged(found) => "{found}"
+      :wrong_view(found, _) | :broken_rule(found, _) => "{found}"
+      :nothing_compared =>
+        "Nothing was compared, since no two replicas came to hold the same updates."
+      :nothing_judged =>
+        "Nothing was judged, since an expectation never answered for a replica that had an update."
+      :impossible_step(position, refusal) => "Step {position} can't happen: {refusal.explanation}."
+    }
+  }
+}
 
 // Describes a type whose replicas send each other their whole states, from their first ones on.
 // - `start` returns a replica's first state, given its number.

@@ -90,6 +90,16 @@ test "an edit that isn't on offer, or a replica that doesn't exist, is refused" 
   expect counter.replay(loose, only(:makes(2, 1))) fails :impossible_step(0, :no_such_replica)
 }
 
+// This wouldn't compile if `Problem` were an alias, which needs its type arguments.
+test "a problem can be caught by its type's name alone" {
+  samples.counter().replay(loose, only(:makes(0, 3))) catch replicas.Problem(problem) {
+    expect problem is :impossible_step(0, _)
+    return
+  }
+
+  expect false
+}
+
 test "a history in which nothing is compared doesn't pass" {
   expect samples.counter().replay(loose, only(:makes(0, 1))) fails :nothing_compared
 }
