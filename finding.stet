@@ -52,19 +52,19 @@ internal fn Finding.lanes(self) -> List<Replica> { @flaw.lanes(@timeline) }
 internal fn Finding.updates(self) -> List<Size> { @timeline.updates(@flaw.replica()) }
 
 internal fn Finding.concurrent(self) -> List<(Size, Size)> {
-  claim @are_concurrent(result)
+  claim @are_concurrent(@flaw.replica(), result)
 
   concurrency.pairs(@timeline.events, concurrency.involved(@timeline.events, @updates()))
 }
 
-// Whether these are exactly the concurrent pairs among the reported replica's updates, and all that
-// led to them.
-internal spec fn Finding.are_concurrent(self, pairs: [(Size, Size)]) -> Bool {
+// Whether these are exactly the concurrent pairs among a replica's updates and all that led to
+// them.
+internal spec fn Finding.are_concurrent(self, replica: Replica, pairs: [(Size, Size)]) -> Bool {
   every a: Size, b: Size {
     pairs.has((a, b))
       == (a < b
-        and rules.is_involved(@timeline.payload, @timeline.events, @flaw.replica(), a)
-        and rules.is_involved(@timeline.payload, @timeline.events, @flaw.replica(), b)
+        and rules.is_involved(@timeline.payload, @timeline.events, replica, a)
+        and rules.is_involved(@timeline.payload, @timeline.events, replica, b)
         and not rules.leads_to(@timeline.events, a, b))
   }
 }

@@ -59,14 +59,14 @@ pub fn Mistake.updates(self) -> List<Size> { @finding.updates() }
 // Returns the concurrent pairs among those updates and all that led to them. Two are concurrent if
 // neither led to the other, even indirectly.
 pub fn Divergence.concurrent(self) -> List<(Size, Size)> {
-  claim @finding.are_concurrent(result)
+  claim @finding.are_concurrent(@left, result)
 
   @finding.concurrent()
 }
 
 // Returns the concurrent pairs, as `Divergence.concurrent` does.
 pub fn Mistake.concurrent(self) -> List<(Size, Size)> {
-  claim @finding.are_concurrent(result)
+  claim @finding.are_concurrent(@replica, result)
 
   @finding.concurrent()
 }
